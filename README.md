@@ -1,0 +1,3 @@
+# Honest Map Legends
+
+Chooses round, readable boundaries for the color bands of a shaded map. SPEC.md describes it.
