@@ -1,0 +1,72 @@
+// Reads and prints decimal numbers exactly. No float is used, since 2.675 has to round as 2.675.
+
+// The number `digits` × 10^`exponent`. `digits` has no zero at either end, and is empty for zero,
+// so numbers are equal however they were written.
+pub type Number {
+  pub readonly is_negative: Bool,
+  pub readonly digits: Text,
+  pub readonly exponent: Int,
+}
+
+fn Number.new(is_negative: Bool, digits: Str, exponent: Int) -> Number {
+  significant = digits.trim_chars("0")
+  if significant.is_empty() {
+    return Number { is_negative: false, digits: "", exponent: 0 }
+  }
+
+  trailing_zeros = digits.size - digits.skip(0, "0") - significant.size
+  Number { is_negative, digits: significant, exponent: exponent + trailing_zeros }
+}
+
+// Returns `units` × 10^`exponent`.
+pub fn Number.of_units(units: Int, exponent: Int) -> Number {
+  Number(units < 0, "{units}".trim_prefix("-"), exponent)
+}
+
+// An exponent has at most three digits, as in any float that a spreadsheet exports.
+type Exponent = Int where -999 <= it <= 999
+
+// Any other comma may be a decimal comma, as in 12,5 or 0,125, and mustn't be dropped.
+fn is_in_thousands(whole: Str) -> Bool {
+  groups = whole.split(',').list()
+  1 <= groups[0].size <= 3
+    and not whole.starts_with("0")
+    and groups[1..].all(group => group.size == 3)
+}
+
+pub fn Number.is_power_of_ten(self) -> Bool { @digits == "1" and not @is_negative }
+
+// Prints every digit, with commas between the thousands and at least `min_places` decimal places.
+pub fn Number.with_places(self, min_places: Int) -> Text {
+  places = max(max(min_places, -@exponent), 0)
+  digits = (@digits + "0".repeat(@exponent + places)).pad_start(places + 1, '0')
+  point = digits.size - places
+  sign = if @is_negative { "-" } else { "" }
+  whole = "{sign}{digits[..point]}".with_commas()
+  if places == 0 { whole } else { "{whole}.{digits[point..]}" }
+}
+
+pub Number is Equal
+
+pub Number is Shown {
+  fn text(self) -> Text { @with_places(0) }
+}
+
+pub Number is FromText {
+  misfit = "must be a number, such as 1187.43"
+
+  // Reads a number such as 950, -0.5, 1,187.43 or 1.2e-05.
+  fn read(text: Str) -> Number? {
+    lower = text.lower_ascii()
+    (signed, exponent_text) = lower.cut('e')
+    exponent = try Exponent.of(try (exponent_text else "0").to_int())
+    unsigned = signed.strip_prefix("-") else signed.trim_prefix("+")
+    (whole, after_point) = unsigned.cut('.')
+    fraction = after_point else ""
+    if whole.has(',') and not is_in_thousands(whole) { return none }
+
+    digits = whole.replace(",", "") + fraction
+    if digits.is_empty() or not digits.bytes.all(byte => byte.is_digit()) { return none }
+    Number(signed.starts_with("-"), digits, exponent - fraction.size)
+  }
+}
