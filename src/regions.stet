@@ -1,0 +1,89 @@
+// Reads the regions and their values from CSV.
+import csv
+import unicode
+import ./numbers { Number }
+
+// `value` is none if it's missing.
+pub data Region { name: Text, value: Number? }
+
+// Where a file keeps its names and values, and how else it marks a missing one.
+pub data Layout {
+  name_column: Text? = none,
+  value_column: Text? = none,
+  missing_marks: List<Text> = [],
+}
+
+pub type Problem =
+  | unclear_columns(headings: List<Text>)
+  | no_such_column(name: Text, headings: List<Text>)
+  | no_name(line: Int)
+  | repeated_name(line: Int, name: Text, first_line: Int)
+  | not_a_number(line: Int, cell: Text)
+
+pub Problem is Shown {
+  fn text(self) -> Text {
+    match self {
+      :unclear_columns(headings) =>
+        "choose two columns with --name and --value. The file has: {headings.join(", ")}"
+      :no_such_column(name, headings) =>
+        "there's no column named \"{name}\". The file has: {headings.join(", ")}"
+      :no_name(line) => "line {line}: the region has no name"
+      :repeated_name(line, name, first_line) => "line {line}: {name} is also on line {first_line}"
+      :not_a_number(line, cell) =>
+        "line {line}: \"{cell}\" isn't a number. If it means no data, name it with --missing"
+    }
+  }
+}
+
+pub fn read(text: Str, layout: Layout) -> List<Region> {
+  var reader = csv.named_reader(text, ',')
+  reader.rename_columns(heading => unicode.trim(heading))
+  (name_at, value_at) = find_columns(reader.names, layout)
+
+  var regions = List<Region>(), line_of_name = Map<Text, Int>()
+  while reader.next() {
+    // A spreadsheet exports a blank row as a line of commas.
+    if reader.row.all(cell => unicode.trim(cell).is_empty()) { continue }
+
+    line = reader.line
+    name = unicode.trim(reader.row[name_at])
+    if name.is_empty() { fail Problem.no_name(line) }
+    if line_of_name.get(name) is some(first) { fail Problem.repeated_name(line, name, first) }
+    line_of_name[name] = line
+
+    value = read_value(unicode.trim(reader.row[value_at]), layout.missing_marks, line)
+    regions.push(Region { name, value })
+  }
+
+  regions
+}
+
+// Returns the positions of the names and of the values. The values' column has to be named if the
+// file has more than two, since a column of ids would make a plausible legend.
+fn find_columns(headings: [Text], layout: Layout) -> (Int, Int) {
+  name_at = if layout.name_column is some(name) { find_column(headings, name) } else { 0 }
+  value_at = match layout.value_column {
+    some(name) => find_column(headings, name)
+    none if headings.size == 2 => 1 - name_at
+    none => fail Problem.unclear_columns(headings)
+  }
+
+  if name_at == value_at { fail Problem.unclear_columns(headings) }
+  (name_at, value_at)
+}
+
+fn find_column(headings: [Text], name: Str) -> Int {
+  headings.find_where(heading => heading == name) else fail Problem.no_such_column(name, headings)
+}
+
+// Returns none if the cell says that the value is missing.
+fn read_value(cell: Str, missing_marks: [Text], line: Int) -> Number? {
+  if cell.lower_ascii() is "" | "na" | "n/a" or missing_marks.any(mark => mark == cell) {
+    return none
+  }
+
+  number = Number.read(cell) else fail Problem.not_a_number(line, cell)
+
+  // A mark such as -999 may have been exported as -999.0.
+  if missing_marks.any(mark => Number.read(mark) == number) { none } else { number }
+}

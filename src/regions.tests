@@ -1,0 +1,41 @@
+fn known(name: Str, value: Int) -> Region { Region { name, value: Number.of_units(value, 0) } }
+fn missing(name: Str) -> Region { Region { name, value: none } }
+
+test "zero is a value, and a blank isn't" {
+  expect read("region,rent\nAsh,0\nElm,\nFir, NA \nOak,n/a\n", Layout {})
+    == [known("Ash", 0), missing("Elm"), missing("Fir"), missing("Oak")]
+}
+
+test "a spreadsheet's export is read" {
+  text = "\u{feff}region, rent\r\n\"Ash, North\",\"1,200\"\r\n,\r\n Elm ,950\r\n"
+  expect read(text, Layout { value_column: "rent" })
+    == [known("Ash, North", 1200), known("Elm", 950)]
+}
+
+test "a mark for missing values matches as text or as a number" {
+  text = "region,rent\nAsh,..\nElm,-999.0\nFir,999\n"
+  expect read(text, Layout { missing_marks: ["..", "-999"] })
+    == [missing("Ash"), missing("Elm"), known("Fir", 999)]
+}
+
+test "columns are chosen by their headings" {
+  expect read("id,rent,town\n7,950,Ash\n", Layout { name_column: "town", value_column: "rent" })
+    == [known("Ash", 950)]
+  expect read("rent,town\n950,Ash\n", Layout { name_column: "town" }) == [known("Ash", 950)]
+}
+
+test "columns aren't guessed" {
+  expect read(
+    each("", "rent\n950\n", "town,id,rent\nAsh,7,950\n"),
+    Layout {},
+  ) fails Problem.unclear_columns(_)
+  expect read("rent,town\n", Layout { value_column: "rent" }) fails Problem.unclear_columns(_)
+  expect read("town,rent\n", Layout { value_column: "pay" }) fails Problem.no_such_column("pay", _)
+}
+
+test "a bad row is refused with its line" {
+  expect read("town,rent\nAsh,1\nElm,9S0\n", Layout {}) fails Problem.not_a_number(3, "9S0")
+  expect read("town,rent\nAsh,1\n\nAsh,2\n", Layout {}) fails Problem.repeated_name(4, "Ash", 2)
+  expect read("town,rent\n,1\n", Layout {}) fails Problem.no_name(2)
+  expect read("town,rent\nAsh,1,200\n", Layout {}) fails csv.ParseError { line: 2, .. }
+}
