@@ -1,0 +1,110 @@
+// A legend that keeps the rules. Nothing is proved about the search that proposes its boundaries,
+// so they're checked here, and the claims say that no Legend can skip the check.
+//
+// Figures and boundaries are whole numbers of one unit, such as cents, so they compare exactly.
+
+pub type BandCount = Int where it >= 1
+
+// What the editor asks for. `figures` has each region's printed figure, or none if it's missing.
+pub data Brief { figures: List<Int?>, band_count: BandCount, required: List<Int> }
+
+// What a band's label says, as in "800 to under 1,000". The two outer bands have an open end.
+pub data Band { from: Int?, below: Int? }
+
+spec fn admits(band: Band, figure: Int) -> Bool {
+  not (band.from is some(from) and figure < from)
+    and not (band.below is some(below) and figure >= below)
+}
+
+pub type Legend {
+  pub readonly brief: Brief,
+  pub readonly bands: List<Band>,    // lowest first
+  pub readonly band_of: List<Int?>,  // each region's position in `bands`
+}
+  claim @bands.size == @brief.band_count and @band_of.size == @brief.figures.size
+
+  // A region has a band if its value is known, even as zero, and never if it's missing.
+  claim every region, figure in @brief.figures { (figure is none) == (@band_of[region] is none) }
+  claim every band in @band_of {
+    if band is some(at) { 0 <= at < @bands.size }
+  }
+
+  // A region's figure fits its own band's label, and no other band's.
+  claim every region, figure in @brief.figures {
+    every at, band in @bands {
+      if figure is some(known) { admits(band, known) == (@band_of[region] == at) }
+    }
+  }
+
+  // No band is empty.
+  claim every at in 0..@bands.size { @band_of.has(at) }
+
+  // At each required boundary, one band ends and the next begins.
+  claim every boundary in @brief.required {
+    any at in 1..@bands.size {
+      @bands[at - 1].below == boundary and @bands[at].from == boundary
+    }
+  }
+
+  // The colors can't mislead by their order. A figure that's no higher than another never has a
+  // higher band, so equal figures share one.
+  claim every a, a_figure in @brief.figures {
+    every b, b_figure in @brief.figures {
+      if a_figure is some(low) and b_figure is some(high) and low <= high {
+        @band_of[a] is some(low_band) and @band_of[b] is some(high_band) and low_band <= high_band
+      }
+    }
+  }
+
+spec fn is_between(boundaries: [Int], band: Int, figure: Int) -> Bool {
+  admits(Band { from: boundaries.get(band - 1), below: boundaries.get(band) }, figure)
+}
+
+spec fn leaves_no_band_empty(figures: [Int?], boundaries: [Int]) -> Bool {
+  every band in 0..boundaries.size + 1 {
+    any figure in figures {
+      figure is some(known) and is_between(boundaries, band, known)
+    }
+  }
+}
+
+// Returns none if these boundaries would break a rule.
+pub fn Legend.checked(brief: Brief, boundaries: [Int]) -> Legend? {
+  claim if result is some(legend) { legend.brief == brief }
+  claim (result is not none)
+    == (boundaries.size == brief.band_count - 1
+      and boundaries.is_sorted()
+      and brief.required.all(boundary => boundaries.has(boundary))
+      and leaves_no_band_empty(brief.figures, boundaries))
+
+  if boundaries.size != brief.band_count - 1 or not boundaries.is_sorted() { return none }
+  if not brief.required.all(boundary => boundaries.has(boundary)) { return none }
+
+  band_of = brief.figures.map(figure => figure.map(known => position_among(boundaries, known)))
+  for at in 0..brief.band_count {
+    if not band_of.has(at) {
+      prove every region, figure in brief.figures {
+        band_of[region] != at and not (figure is some(known) and is_between(boundaries, at, known))
+      }
+
+      return none
+    }
+  }
+
+  Legend { brief, bands: bands_between(boundaries), band_of }
+}
+
+// A figure that's on a boundary goes in the band above it.
+fn position_among(boundaries: [Int], figure: Int) -> Int {
+  boundaries.partition_point(boundary => boundary <= figure)
+}
+
+pub fn bands_between(boundaries: [Int]) -> List<Band> {
+  List.filled_by(boundaries.size + 1, at => Band {
+    from: boundaries.get(at - 1),
+    below: boundaries.get(at),
+  })
+}
+
+// Returns how many regions a band has.
+pub fn Legend.size_of(self, band: Int) -> Int { @band_of.count(each => each == band) }
