@@ -34,6 +34,7 @@ fn is_in_thousands(whole: Str) -> Bool {
     and groups[1..].all(group => group.size == 3)
 }
 
+pub fn Number.is_zero(self) -> Bool { @digits.is_empty() }
 pub fn Number.is_power_of_ten(self) -> Bool { @digits == "1" and not @is_negative }
 
 // Prints every digit, with commas between the thousands and at least `min_places` decimal places.
@@ -41,9 +42,17 @@ pub fn Number.with_places(self, min_places: Int) -> Text {
   places = max(max(min_places, -@exponent), 0)
   digits = (@digits + "0".repeat(@exponent + places)).pad_start(places + 1, '0')
   point = digits.size - places
-  sign = if @is_negative { "-" } else { "" }
-  whole = "{sign}{digits[..point]}".with_commas()
+  whole = "{@sign()}{digits[..point]}".with_commas()
   if places == 0 { whole } else { "{whole}.{digits[point..]}" }
+}
+
+// Writes the number for another program to read, as in -118743e-2.
+pub fn Number.scientific(self) -> Text {
+  "{@sign()}{if @is_zero() { "0" } else { @digits }}e{@exponent}"
+}
+
+fn Number.sign(self) -> Str {
+  if @is_negative { "-" } else { "" }
 }
 
 pub Number is Equal
