@@ -5,3 +5,5 @@ limits src/main.stet
   may run nothing
 
 foreign src/scale sandboxed
+
+foreign src/search sandboxed

@@ -1,0 +1,19 @@
+// Proposes boundaries. search.py answers the port, by dynamic programming with `fractions`.
+
+// How much a legend gives up in tight groups to get round numbers.
+pub type Style = balanced | tightest | roundest
+
+pub type PerMille = Int where 0 <= it <= 1000
+
+pub data Proposal {
+  boundaries: List<Int>,
+  styles: List<Style>,  // those for which it's the best
+  fit: PerMille,        // the share of the figures' variance that lies between bands, rounded down
+}
+
+pub port Search {
+  // Returns legends that each group the figures differently, with the balanced one first. The
+  // caller makes sure that one exists.
+  propose(figures: [Int], band_count: Int, required: [Int]) readonly within forever
+    -> List<Proposal>
+}
