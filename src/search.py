@@ -15,7 +15,7 @@ from itertools import accumulate, pairwise
 from stet import Proposal, Style
 
 # What a point of roughness on every boundary costs, as a share of the least possible spread.
-BALANCED_WEIGHT = Fraction(1, 20)
+BALANCED_WEIGHT = Fraction(1, 10)
 ROUNDEST_WEIGHT = Fraction(1, 2)
 
 

@@ -64,16 +64,16 @@ fn every_legend(figures: [Int], band_count: Int, required: [Int]) -> List<List<I
   legends.filter(legend => legend.size == band_count - 1 and required.all(r => legend.has(r)))
 }
 
-table Style.twentieths(self) -> Int {
+table Style.tenths(self) -> Int {
   :tightest => 0
   :balanced => 1
-  :roundest => 10
+  :roundest => 5
 }
 
 // Returns the cost, scaled to a whole number.
 fn cost(figures: [Int], boundaries: [Int], least_spread: Int, style: Style) -> Int {
-  20 * max(boundaries.size, 1) * spread(figures, boundaries)
-    + style.twentieths() * least_spread * boundaries.sum(boundary => roughness(boundary))
+  10 * max(boundaries.size, 1) * spread(figures, boundaries)
+    + style.tenths() * least_spread * boundaries.sum(boundary => roughness(boundary))
 }
 
 test "each style's legend costs the least of all legends" (seed: u64) {
