@@ -8,12 +8,21 @@ pub type BandCount = Int where it >= 1
 // What the editor asks for. `figures` has each region's printed figure, or none if it's missing.
 pub data Brief { figures: List<Int?>, band_count: BandCount, required: List<Int> }
 
+pub fn Brief.known_figures(self) -> List<Int> { @figures.filter_map(figure => figure) }
+
 // What a band's label says, as in "800 to under 1,000". The two outer bands have an open end.
 pub data Band { from: Int?, below: Int? }
 
 spec fn admits(band: Band, figure: Int) -> Bool {
   not (band.from is some(from) and figure < from)
     and not (band.below is some(below) and figure >= below)
+}
+
+pub fn Band.holds(self, figure: Int) -> Bool {
+  claim result == admits(self, figure)
+
+  (@from is none or @from is some(from) and from <= figure)
+    and (@below is none or @below is some(below) and figure < below)
 }
 
 pub type Legend {

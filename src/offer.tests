@@ -1,0 +1,53 @@
+import ./search { Proposal }
+
+fn brief(band_count: Int, required: List<Int> = []) -> Brief {
+  Brief { figures: [10, 20, none, 20, 30], band_count, required }
+}
+
+fn proposing(boundaries: List<Int>) -> Proposal { Proposal { boundaries, styles: [], fit: 0 } }
+
+test "each obstacle is named" {
+  expect Offer(Brief { figures: [none], band_count: 1, required: [] }) fails Obstacle.no_figures
+  expect Offer(brief(4)) fails Obstacle.too_few_figures(3)
+  expect Offer(brief(2, [15, 25])) fails Obstacle.too_many_required(3)
+  expect Offer(brief(2, [10])) fails Obstacle.nothing_in(Band { from: none, below: 10 })
+  expect Offer(brief(2, [31])) fails Obstacle.nothing_in(Band { from: 31, below: none })
+  expect Offer(brief(3, [20, 11])) fails Obstacle.nothing_in(Band { from: 11, below: 20 })
+}
+
+test "a boundary that's required twice counts once" {
+  expect Offer(brief(2, [17, 17])).choices[0].legend.bands[1].from == 17
+}
+
+// Returns the numbers from 0 to 4 whose bits are set.
+fn members(bits: Int) -> List<Int> { [0, 1, 2, 3, 4].filter(at => (bits >> at) % 2 == 1) }
+
+test "a small brief is refused only if no boundaries at all would meet it" {
+  for figure_bits in 0..32 {
+    for required_bits in 0..32 {
+      for band_count in 1..=6 {
+        figures: List<Int?> = members(figure_bits).map(figure => some(figure))
+        small = Brief { figures, band_count, required: members(required_bits) }
+        if any bits in 0..32 { Legend.checked(small, members(bits)) is not none } {
+          expect Offer(small).choices.size >= 1
+        } else {
+          expect Offer(small) fails Obstacle(_)
+        }
+      }
+    }
+  }
+}
+
+test "a wrong answer from Python is never offered" {
+  Search.propose.answer_next(:ok([proposing([15]), proposing([25])]))
+  expect Offer(brief(2, [15])) fails WrongAnswer {}
+
+  Search.propose.answer_next(:ok([]))
+  expect Offer(brief(2)) fails WrongAnswer {}
+}
+
+test "the regions between two legends' boundaries are contested" {
+  Search.propose.answer_next(:ok([proposing([15]), proposing([25])]))
+  offer = Offer(brief(2))
+  expect [0, 1, 2, 3, 4].filter(region => offer.is_contested(region)) == [1, 3]
+}
