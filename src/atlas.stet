@@ -1,0 +1,71 @@
+// Joins the regions to their figures and to the legends on offer.
+import ./legend { Band, BandCount, Brief }
+import ./numbers { Number }
+import ./offer { Obstacle, Offer }
+import ./regions { Region }
+import ./scale { Precision, Scale }
+
+pub type Atlas {
+  pub readonly regions: List<Region>,
+  pub readonly scale: Scale,
+  pub readonly offer: Offer,
+}
+  claim @offer.brief.figures.size == @regions.size
+
+  // Just the regions whose values are missing have no figure, and so no band.
+  claim every at, region in @regions {
+    (region.value is none) == (@offer.brief.figures[at] is none)
+  }
+
+// No legend can keep the rules.
+pub data Impossible { reason: Text }
+
+pub fn Atlas.new(
+  regions: [Region],
+  precision: Precision,
+  band_count: BandCount,
+  required: [Number],
+) -> Atlas {
+  claim if succeeds {
+    result.regions == regions and result.offer.brief.band_count == band_count
+  }
+
+  scale = Scale(precision, required)
+  figures = scale.figures(regions.map(region => region.value))
+  offer = Offer(Brief {
+    figures,
+    band_count,
+    required: scale.exactly(required),
+  }) catch Obstacle(obstacle) {
+    fail Impossible { reason: explain(obstacle, scale) }
+  }
+
+  Atlas { regions, scale, offer }
+}
+
+fn explain(obstacle: Obstacle, scale: Scale) -> Text {
+  match obstacle {
+    :no_figures => "no region has a value"
+    :too_many_required(needed) => "the required boundaries need at least {needed} bands"
+    :nothing_in(band) =>
+      "no printed figure is in \"{label(band, scale)}\", so a required boundary leaves a band empty"
+    :too_few_figures(distinct) => "the printed figures can fill only {distinct.with_noun("band")}, since equal ones share a band"
+  }
+}
+
+// Each label says which side its boundaries are on, so no figure can seem to fit two.
+pub fn label(band: Band, scale: Scale) -> Text {
+  match (band.from, band.below) {
+    (none, none) => "Any value"
+    (none, some(below)) => "Under {scale.number(below)}"
+    (some(from), some(below)) => "{scale.number(from)} to under {scale.number(below)}"
+    (some(from), none) => "{scale.number(from)} or more"
+  }
+}
+
+pub const missing_label = "No data"
+
+// Returns the region's printed figure, which is empty if its value is missing.
+pub fn Atlas.figure_text(self, region: Int) -> Text {
+  if @offer.brief.figures[region] is some(figure) { @scale.figure_text(figure) } else { "" }
+}

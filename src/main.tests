@@ -1,0 +1,79 @@
+// These tests run the real main, and the real Python, on a simulated machine.
+import server/scenarios { CommandResult, run_command }
+
+const rents = """
+  region,rent
+  Ash,0
+  Birch,420
+  Cedar,
+  Elm,999.60
+  Fir,1130
+  Oak,1480
+  """
+
+fn with_tool(scene: fn()) {
+  scenarios.run(main, autostart: false, files: [("rents.csv", rents)], scene)
+}
+
+fn refusal(exit_code: u8, message: Str) -> CommandResult {
+  CommandResult { exit_code, stderr: "legends: {message}\n" }
+}
+
+test "a legend has its labels and counts, with missing values apart" with scenarios {
+  expected = """
+    Legend A (balanced, tightest, roundest): fit 100.0%
+    Band  Label                   Regions
+       1  Under 200                     1
+       2  200 to under 1,000            1
+       3  1,000 to under 1,012.5        1
+       4  1,012.5 to under 1,300        1
+       5  1,300 or more                 1
+          No data                       1
+    """
+  with_tool(() => {
+    expect run_command("rents.csv -p 1 -r 1012.5") == CommandResult { stdout: "{expected}\n" }
+  })
+}
+
+test "one band has no boundary" with scenarios {
+  with_tool(() => {
+    expect run_command("- -p 1 -b 1", input: "a,b\nAsh,5\n").stdout
+      .contains("1  Any value        1")
+  })
+}
+
+test "when no legend is possible, it says why" with scenarios {
+  why = "no legend is possible:"
+  with_tool(() => {
+    expect run_command("rents.csv -p 1000") == refusal(
+      1,
+      "{why} the printed figures can fill only 2 bands, since equal ones share a band",
+    )
+    expect run_command("rents.csv -p 1 -b 2 -r 300 -r 500")
+      == refusal(1, "{why} the required boundaries need at least 3 bands")
+    expect run_command("rents.csv -p 1 -r -1.5") == refusal(
+      1,
+      "{why} no printed figure is in \"Under -1.5\", so a required boundary leaves a band empty",
+    )
+    expect run_command("- -p 1", input: "a,b\nAsh,\n") == refusal(1, "{why} no region has a value")
+  })
+}
+
+test "bad input is refused" with scenarios {
+  with_tool(() => {
+    expect run_command("x -p 1") == refusal(2, "\"x\": no such file or folder")
+    expect run_command("- -p 1", input: [0xff]) == refusal(2, "the file isn't UTF-8")
+    expect run_command("- -p 1", input: "a,b\nAsh,$5\n")
+      == refusal(2, "line 2: \"$5\" isn't a number. If it means no data, name it with --missing")
+    expect run_command("rents.csv -p 1e-16")
+      == refusal(2, "420 has more than 18 digits when it's counted in steps of 0.0000000000000001")
+  })
+}
+
+test "bad options are refused" with scenarios {
+  with_tool(() => {
+    for options in ["", "-p 0", "-p 5", "-p -1", "-p 1 -b 0", "-p 1 -r average"] {
+      expect run_command("rents.csv {options}") is CommandResult { exit_code: 2, stdout: "", .. }
+    }
+  })
+}

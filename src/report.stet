@@ -1,0 +1,52 @@
+// Words the legends on offer for an editor to compare.
+import unicode
+import ./atlas { Atlas, label, missing_label }
+import ./offer { Choice }
+
+pub fn comparison(map: Atlas) -> Text {
+  var sections = List<Text>()
+  for at, choice in map.offer.choices { sections.push(legend_section(map, at, choice)) }
+  if map.offer.choices.size > 1 { sections.push(contested_section(map)) }
+  sections.join("\n")
+}
+
+fn letter(choice: Int) -> Text { "{Char(u8('A' + choice))}" }
+
+// Bands are numbered from 1, lowest first.
+fn band_number(band: Int?) -> Text {
+  if band is some(at) { "{at + 1}" } else { "" }
+}
+
+fn legend_section(map: Atlas, at: Int, choice: Choice) -> Text {
+  var rows: List<List<Text>> = [["Band", "Label", "Regions"]]
+  for position, band in choice.legend.bands {
+    size = choice.legend.size_of(position)
+    rows.push([band_number(position), label(band, map.scale), size.with_commas()])
+  }
+
+  missing = choice.legend.band_of.count(band => band is none)
+  if missing > 0 { rows.push(["", missing_label, missing.with_commas()]) }
+
+  styles = choice.styles.map(style => style.name).join(", ")
+  heading = "Legend {letter(at)} ({styles}): fit {choice.fit / 10}.{choice.fit % 10}%"
+  "{heading}\n{unicode.format_table(rows, [:right, :left, :right])}"
+}
+
+fn contested_section(map: Atlas) -> Text {
+  choices = map.offer.choices
+  contested = List
+    .filled_by(map.regions.size, region => region)
+    .filter(region => map.offer.is_contested(region))
+    .sorted_by(region => map.offer.brief.figures[region] else panic("it has a band"))
+
+  var rows: List<List<Text>> = [
+    ["Region", "Figure"] + List.filled_by(choices.size, at => letter(at)),
+  ]
+  for region in contested {
+    bands = choices.map(choice => band_number(choice.legend.band_of[region]))
+    rows.push([map.regions[region].name, map.figure_text(region)] + bands)
+  }
+
+  heading = "The choice of legend changes the band of {contested.size.with_noun("region")}:"
+  "{heading}\n{unicode.format_table(rows, [:left, :right])}"
+}
