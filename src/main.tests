@@ -29,9 +29,41 @@ test "a legend has its labels and counts, with missing values apart" with scenar
        4  1,012.5 to under 1,300        1
        5  1,300 or more                 1
           No data                       1
+
+    There's no other way to group these figures.
     """
   with_tool(() => {
     expect run_command("rents.csv -p 1 -r 1012.5") == CommandResult { stdout: "{expected}\n" }
+  })
+}
+
+test "runners-up are offered when the styles agree, with the regions that change" with scenarios {
+  expected = """
+    Legend A (balanced, tightest, roundest): fit 84.8%
+    Band  Label          Regions
+       1  Under 1,000          2
+       2  1,000 or more        3
+          No data              1
+
+    Legend B (runner-up): fit 58.1%
+    Band  Label        Regions
+       1  Under 200          1
+       2  200 or more        4
+          No data            1
+
+    Legend C (runner-up): fit 59.4%
+    Band  Label          Regions
+       1  Under 1,100          3
+       2  1,100 or more        2
+          No data              1
+
+    The choice of legend changes the band of 2 regions:
+    Region  Figure  A  B  C
+    Birch      420  1  2  1
+    Elm      1,000  2  2  1
+    """
+  with_tool(() => {
+    expect run_command("rents.csv -p 1 -b 2") == CommandResult { stdout: "{expected}\n" }
   })
 }
 

@@ -6,7 +6,7 @@ import ./offer { Choice }
 pub fn comparison(map: Atlas) -> Text {
   var sections = List<Text>()
   for at, choice in map.offer.choices { sections.push(legend_section(map, at, choice)) }
-  if map.offer.choices.size > 1 { sections.push(contested_section(map)) }
+  sections.push(contested_section(map))
   sections.join("\n")
 }
 
@@ -28,12 +28,15 @@ fn legend_section(map: Atlas, at: Int, choice: Choice) -> Text {
   if missing > 0 { rows.push(["", missing_label, missing.with_commas()]) }
 
   styles = choice.styles.map(style => style.name).join(", ")
-  heading = "Legend {letter(at)} ({styles}): fit {choice.fit / 10}.{choice.fit % 10}%"
+  kind = if styles.is_empty() { "runner-up" } else { styles[..] }
+  heading = "Legend {letter(at)} ({kind}): fit {choice.fit / 10}.{choice.fit % 10}%"
   "{heading}\n{unicode.format_table(rows, [:right, :left, :right])}"
 }
 
 fn contested_section(map: Atlas) -> Text {
   choices = map.offer.choices
+  if choices.size == 1 { return "There's no other way to group these figures.\n" }
+
   contested = List
     .filled_by(map.regions.size, region => region)
     .filter(region => map.offer.is_contested(region))

@@ -10,9 +10,12 @@ its spread, plus a price for each point of its boundaries' roughness.
 from bisect import bisect_left
 from collections import Counter
 from fractions import Fraction
+from heapq import heappop, heappush
 from itertools import accumulate, pairwise
 
 from stet import Proposal, Style
+
+LEGENDS_OFFERED = 3
 
 # What a point of roughness on every boundary costs, as a share of the least possible spread.
 BALANCED_WEIGHT = Fraction(1, 10)
@@ -60,23 +63,23 @@ class Groupings:
             for start, end in pairwise([0, *cuts, self.size])
         )
 
-    def roughness(self, cuts):
-        return sum(self.roughness_at[cut] for cut in cuts)
+    def cost(self, cuts, price):
+        return self.spread(cuts) + price * sum(self.roughness_at[cut] for cut in cuts)
 
-    def cheapest(self, price):
-        """Returns the cuts of the legend that costs least."""
+    def cheapest(self, price, kept=(), banned=()):
+        """Returns the cuts of the cheapest legend with every kept cut and no banned one, or None."""
         # After each pass, `costs` has the least cost of that many bands for each place where they
         # can end. It leaves out sum_of_squares, which is the same for every legend.
         costs = {0: Fraction(0)}
         starts_by_band = []
-        walls = [0, *sorted(self.required_cuts), self.size]
+        walls = [0, *sorted(self.required_cuts.union(kept)), self.size]
         for bands_left in reversed(range(self.band_count)):
             # The bands that are left need a figure each, and the last band takes all the rest.
             last_end = self.size - bands_left
             first_end = 1 if bands_left else self.size
             new_costs, start_of = {}, {}
             for low, high in pairwise(walls):  # No band may cross a wall.
-                starts = [cut for cut in range(low, high) if cut in costs]
+                starts = [cut for cut in range(low, high) if cut in costs and cut not in banned]
                 if not starts:
                     continue
                 ends = range(max(starts[0] + 1, first_end), min(high, last_end) + 1)
@@ -86,6 +89,8 @@ class Groupings:
             costs = new_costs
             starts_by_band.append(start_of)
 
+        if self.size not in costs:
+            return None
         cuts = [self.size]
         for start_of in reversed(starts_by_band[1:]):
             cuts.append(start_of[cuts[-1]])
@@ -121,6 +126,27 @@ class Groupings:
             pending.append((some_ends[:middle], first, best + 1))
             pending.append((some_ends[middle + 1 :], best, stop))
 
+    def runners_up(self, winner, price):
+        """Yields the cuts of every legend but the cheapest, which is `winner`, in order of cost.
+
+        This is Lawler's method. The legends that differ from one that's been found are divided up
+        by the first of its cuts that they lack, and each part's cheapest waits in a heap.
+        """
+        waiting = []
+        cuts, kept, banned = winner, (), ()
+        while True:
+            for cut in cuts:
+                if cut in self.required_cuts or cut in kept:
+                    continue
+                rival = self.cheapest(price, kept, (*banned, cut))
+                if rival is not None:
+                    heappush(waiting, (self.cost(rival, price), rival, kept, (*banned, cut)))
+                kept = (*kept, cut)
+            if not waiting:
+                return
+            _, cuts, kept, banned = heappop(waiting)
+            yield cuts
+
     def proposal(self, cuts, styles):
         whole = self.spread(())
         fit = 1 - self.spread(cuts) / whole if whole else 1
@@ -141,4 +167,9 @@ def propose(figures: list[int], band_count: int, required: list[int]) -> list[Pr
     styles_of = {}
     for style, cuts in [(Style.balanced, balanced), (Style.tightest, tightest), (Style.roundest, roundest)]:
         styles_of.setdefault(cuts, []).append(style)
+
+    # Where the styles agree, the next best balanced legends make up the number.
+    runners_up = groupings.runners_up(balanced, full_price * BALANCED_WEIGHT)
+    while len(styles_of) < LEGENDS_OFFERED and (cuts := next(runners_up, None)) is not None:
+        styles_of.setdefault(cuts, [])
     return [groupings.proposal(cuts, styles) for cuts, styles in styles_of.items()]

@@ -7,13 +7,13 @@ pub type PerMille = Int where 0 <= it <= 1000
 
 pub data Proposal {
   boundaries: List<Int>,
-  styles: List<Style>,  // those for which it's the best
+  styles: List<Style>,  // those for which it's the best, or none for a runner-up
   fit: PerMille,        // the share of the figures' variance that lies between bands, rounded down
 }
 
 pub port Search {
-  // Returns legends that each group the figures differently, with the balanced one first. The
-  // caller makes sure that one exists.
+  // Returns three legends that each group the figures differently, or as many as there are, with
+  // the balanced one first. The caller makes sure that one exists.
   propose(figures: [Int], band_count: Int, required: [Int]) readonly within forever
     -> List<Proposal>
 }

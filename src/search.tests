@@ -45,6 +45,10 @@ fn spread(figures: [Int], boundaries: [Int]) -> Int {
   total
 }
 
+fn grouping(figures: [Int], boundaries: [Int]) -> List<Int> {
+  figures.map(figure => boundaries.count(boundary => boundary <= figure))
+}
+
 fn roughness(boundary: Int) -> Int {
   var rest = boundary.abs()
   while rest > 0 and rest % 10 == 0 { rest /= 10 }
@@ -76,7 +80,7 @@ fn cost(figures: [Int], boundaries: [Int], least_spread: Int, style: Style) -> I
     + style.tenths() * least_spread * boundaries.sum(boundary => roughness(boundary))
 }
 
-test "each style's legend costs the least of all legends" (seed: u64) {
+test "each style's legend costs the least, and runners-up are the next best" (seed: u64) {
   var rng = random.new(seed)
   width = [6, 40, 400][rng.below(3)]
   lowest = [-20, 0, 980][rng.below(3)]
@@ -100,6 +104,15 @@ test "each style's legend costs the least of all legends" (seed: u64) {
     [best] = found.filter(proposal => proposal.styles.has(style)) else panic("one has each style")
     expect cost(figures, best.boundaries, least_spread, style)
       == legends.map(legend => cost(figures, legend, least_spread, style)).min()
+  }
+
+  groupings = found.map(proposal => grouping(figures, proposal.boundaries))
+  expect found.size == min(legends.size, 3) and Set.of(groupings).size == found.size
+  for at, proposal in found {
+    if not proposal.styles.is_empty() { continue }
+    rest = legends.filter(legend => not groupings[..at].has(grouping(figures, legend)))
+    expect cost(figures, proposal.boundaries, least_spread, :balanced)
+      == rest.map(legend => cost(figures, legend, least_spread, :balanced)).min()
   }
 
   whole = spread(figures, [])
