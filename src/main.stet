@@ -1,4 +1,4 @@
-// legends FILE --precision STEP [--bands N] [--require BOUNDARY]...
+// legends FILE --precision STEP [--bands N] [--require BOUNDARY]... [--csv]
 import cli
 import io
 import system
@@ -19,6 +19,7 @@ data Options {
   name: Text?,             // the column of region names, if it isn't the first
   value: Text?,            // the column of values, if the file has more than two
   missing: List<Text>,     // a cell that means no data, besides a blank, NA and N/A
+  csv: Bool,               // print each region's figure and bands as CSV, for a mapping tool
 }
 
 Options is cli.Cli {
@@ -67,7 +68,8 @@ fn run(options: Options) {
     }
   }
 
-  io.with_stdout(print => print(report.comparison(map))) catch e {
+  output = if options.csv { report.region_table(map) } else { report.comparison(map) }
+  io.with_stdout(print => print(output)) catch e {
     fail failure(:internal, "the output is incomplete: {e}")
   }
 }

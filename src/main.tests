@@ -1,4 +1,6 @@
 // These tests run the real main, and the real Python, on a simulated machine.
+import csv
+import random
 import server/scenarios { CommandResult, run_command }
 
 const rents = """
@@ -64,6 +66,92 @@ test "runners-up are offered when the styles agree, with the regions that change
     """
   with_tool(() => {
     expect run_command("rents.csv -p 1 -b 2") == CommandResult { stdout: "{expected}\n" }
+  })
+}
+
+test "the table has every region, with zero apart from missing" with scenarios {
+  expected = """
+    region,figure,band_A,label_A,band_B,label_B,band_C,label_C,depends_on_choice
+    Ash,0,1,"Under 1,000",1,Under 200,1,"Under 1,100",no
+    Birch,420,1,"Under 1,000",2,200 or more,1,"Under 1,100",yes
+    Cedar,,,No data,,No data,,No data,no
+    Elm,"1,000",2,"1,000 or more",2,200 or more,1,"Under 1,100",yes
+    Fir,"1,130",2,"1,000 or more",2,200 or more,2,"1,100 or more",no
+    Oak,"1,480",2,"1,000 or more",2,200 or more,2,"1,100 or more",no
+    """
+  with_tool(() => {
+    expect run_command("rents.csv -p 1 -b 2 --csv") == CommandResult { stdout: "{expected}\n" }
+  })
+}
+
+// The next test reads the output as a newspaper's reader would, with none of the program's code.
+type Thousandths = Decimal(3)
+
+fn as_read(printed: Str) -> Thousandths {
+  Thousandths.read(printed.replace(",", "")) else panic("a reader can read it")
+}
+
+fn agrees(label: Str, figure: Thousandths) -> Bool {
+  match label.words().list() {
+    ["Under", high] => figure < as_read(high)
+    [low, "to", "under", high] => as_read(low) <= figure < as_read(high)
+    [low, "or", "more"] => as_read(low) <= figure
+    else => false
+  }
+}
+
+test "what's printed keeps every rule" (seed: u64) with scenarios {
+  var rng = random.new(seed)
+  step = 10.pow(rng.below(7))
+  band_count = 2 + rng.below(4)
+  required = Thousandths.units(rng.below(8 * step) - 4 * step)
+
+  // The first five values make the brief possible. The rest crowd together, or are missing.
+  var values: List<Int?> = [-90 * step, -20 * step, 0, 20 * step, 90 * step]
+  for _ in 0..rng.below(20) {
+    values.push(if rng.below(5) == 0 { none } else { rng.below(12 * step) - 6 * step })
+  }
+
+  var input = "region,value\n"
+  for at, value in values {
+    input.add("r{at},{value.map(units => Thousandths.units(units).text()) else ""}\n")
+  }
+
+  with_tool(() => {
+    options = "-p {Thousandths.units(step)} -b {band_count} -r {required} --csv"
+    rows = csv.rows(run_command("- {options}", input: input).stdout, ',')[1..]
+    expect rows.size == values.size
+
+    // There's one legend if the required boundary is the only one, or each figure needs a band.
+    distinct = Set.of(rows.map(row => row[1]).filter(figure => figure != "")).size
+    band_columns: List<Int> = if band_count == 2 or band_count == distinct {
+      [2]
+    } else {
+      [2, 4, 6]
+    }
+
+    for column in band_columns {
+      labels = Set.of(rows.map(row => row[column + 1])).keys().filter(label => label != "No data")
+      expect labels.size == band_count
+      expect labels.any(
+        label => label.words().first() is some(low) and low != "Under" and as_read(low) == required
+      )
+
+      for at, row in rows {
+        if values[at] is some(value) {
+          figure = as_read(row[1])
+          expect figure.units % step == 0 and 2 * (figure.units - value).abs() <= step
+          expect labels.filter(label => agrees(label, figure)) == [row[column + 1]]
+        } else {
+          expect row[1] == "" and row[column] == "" and row[column + 1] == "No data"
+        }
+      }
+    }
+
+    for row in rows {
+      is_settled = band_columns.all(column => row[column] == row[2])
+      expect row[2 + 2 * band_columns.size] == if is_settled { "no" } else { "yes" }
+    }
   })
 }
 

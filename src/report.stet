@@ -1,4 +1,5 @@
-// Words the legends on offer for an editor to compare.
+// Words the legends on offer for an editor to compare, and as a table for a mapping tool.
+import csv
 import unicode
 import ./atlas { Atlas, label, missing_label }
 import ./offer { Choice }
@@ -52,4 +53,33 @@ fn contested_section(map: Atlas) -> Text {
 
   heading = "The choice of legend changes the band of {contested.size.with_noun("region")}:"
   "{heading}\n{unicode.format_table(rows, [:left, :right])}"
+}
+
+// Returns CSV with a row for each region. Names are unaltered, since they're joined to a map's.
+pub fn region_table(map: Atlas) -> Text {
+  var out = csv.Writer.for_programs(',', line_ending: :lf)
+  out.write_cell("region")
+  out.write_cell("figure")
+  for at in 0..map.offer.choices.size {
+    out.write_cell("band_{letter(at)}")
+    out.write_cell("label_{letter(at)}")
+  }
+
+  out.write_cell("depends_on_choice")
+  out.end_row()
+
+  for at, region in map.regions {
+    out.write_cell(region.name)
+    out.write_cell(map.figure_text(at))
+    for choice in map.offer.choices {
+      band = choice.legend.band_of[at]
+      out.write_cell(band_number(band))
+      out.write_cell(band.map(own => label(choice.legend.bands[own], map.scale)) else missing_label)
+    }
+
+    out.write_cell(if map.offer.is_contested(at) { "yes" } else { "no" })
+    out.end_row()
+  }
+
+  out.take_text()
 }
