@@ -69,3 +69,14 @@ pub const missing_label = "No data"
 pub fn Atlas.figure_text(self, region: Int) -> Text {
   if @offer.brief.figures[region] is some(figure) { @scale.figure_text(figure) } else { "" }
 }
+
+// A required boundary usually means something, such as "above average". This returns those that
+// have the region's value on one side and its printed figure on the other, lowest first.
+pub fn Atlas.rounded_across(self, region: Int) -> List<Number> {
+  value = @regions[region].value else return []
+  figure = @offer.brief.figures[region] else panic("a known value has a figure")
+  crossed = @offer.brief.required.filter(
+    boundary => value.is_below(@scale.number(boundary)) != (figure < boundary)
+  )
+  Set.of(crossed).keys().sorted().map(boundary => @scale.number(boundary))
+}

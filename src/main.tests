@@ -69,6 +69,20 @@ test "runners-up are offered when the styles agree, with the regions that change
   })
 }
 
+test "values that round across a required boundary are listed" with scenarios {
+  input = "a,b\nAsh,1186\nElm,1187.43\nFir,1250.2\nOak,1254\nYew,900\nBox,2000\nFig,\n"
+  expected = """
+    Rounding takes these across a required boundary. Their bands follow their figures:
+    Region  Value  Figure  Boundary
+    Ash     1,186   1,190  1,187.43
+    Oak     1,254   1,250     1,252
+    """
+  with_tool(() => {
+    printed = run_command("- -p 10 -b 3 -r 1252 -r 1187.43 -r 1,252", input: input).stdout
+    expect printed.ends_with("\n\n{expected}\n")
+  })
+}
+
 test "the table has every region, with zero apart from missing" with scenarios {
   expected = """
     region,figure,band_A,label_A,band_B,label_B,band_C,label_C,depends_on_choice

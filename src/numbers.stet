@@ -37,6 +37,16 @@ fn is_in_thousands(whole: Str) -> Bool {
 pub fn Number.is_zero(self) -> Bool { @digits.is_empty() }
 pub fn Number.is_power_of_ten(self) -> Bool { @digits == "1" and not @is_negative }
 
+pub fn Number.is_below(self, other: Number) -> Bool {
+  if @is_negative != other.is_negative { return @is_negative }
+  if @is_negative { other.is_nearer_zero(self) } else { @is_nearer_zero(other) }
+}
+
+fn Number.is_nearer_zero(self, other: Number) -> Bool {
+  if @is_zero() or other.is_zero() { return not other.is_zero() }
+  (@digits.size + @exponent, @digits[..]) < (other.digits.size + other.exponent, other.digits[..])
+}
+
 // Prints every digit, with commas between the thousands and at least `min_places` decimal places.
 pub fn Number.with_places(self, min_places: Int) -> Text {
   places = max(max(min_places, -@exponent), 0)

@@ -44,3 +44,9 @@ test "what's printed reads back the same" (
   expect Number.read(number.with_places(places)) == number
   expect Number.read("{units}e{exponent}") == number
 }
+
+test "numbers compare by their values" (a: i16, b: i16) {
+  shift = each(0..3)
+  expect Number.of_units(a, shift).is_below(Number.of_units(b, 0)) == (Int(a) * 10.pow(shift) < b)
+  expect Number.of_units(b, 0).is_below(Number.of_units(a, shift)) == (b < Int(a) * 10.pow(shift))
+}

@@ -8,6 +8,7 @@ pub fn comparison(map: Atlas) -> Text {
   var sections = List<Text>()
   for at, choice in map.offer.choices { sections.push(legend_section(map, at, choice)) }
   sections.push(contested_section(map))
+  if rounding_section(map) is some(section) { sections.push(section) }
   sections.join("\n")
 }
 
@@ -53,6 +54,20 @@ fn contested_section(map: Atlas) -> Text {
 
   heading = "The choice of legend changes the band of {contested.size.with_noun("region")}:"
   "{heading}\n{unicode.format_table(rows, [:left, :right])}"
+}
+
+fn rounding_section(map: Atlas) -> Text? {
+  var rows: List<List<Text>> = [["Region", "Value", "Figure", "Boundary"]]
+  for at, region in map.regions {
+    value = region.value else continue
+    for boundary in map.rounded_across(at) {
+      rows.push([region.name, "{value}", map.figure_text(at), "{boundary}"])
+    }
+  }
+
+  if rows.size == 1 { return none }
+  heading = "Rounding takes these across a required boundary. Their bands follow their figures:"
+  "{heading}\n{unicode.format_table(rows, [:left, :right, :right, :right])}"
 }
 
 // Returns CSV with a row for each region. Names are unaltered, since they're joined to a map's.
