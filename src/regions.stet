@@ -14,6 +14,7 @@ pub data Layout {
 }
 
 pub type Problem =
+  | no_header
   | unclear_columns(headings: List<Text>)
   | no_such_column(name: Text, headings: List<Text>)
   | no_name(line: Int)
@@ -23,6 +24,7 @@ pub type Problem =
 pub Problem is Shown {
   fn text(self) -> Text {
     match self {
+      :no_header => "the first line has to be headings. If the values' heading is a number, give it with --value"
       :unclear_columns(headings) =>
         "choose two columns with --name and --value. The file has: {headings.join(", ")}"
       :no_such_column(name, headings) =>
@@ -61,6 +63,7 @@ pub fn read(text: Str, layout: Layout) -> List<Region> {
 // Returns the positions of the names and of the values. The values' column has to be named if the
 // file has more than two, since a column of ids would make a plausible legend.
 fn find_columns(headings: [Text], layout: Layout) -> (Int, Int) {
+  if headings.is_empty() { fail Problem.no_header }
   name_at = if layout.name_column is some(name) { find_column(headings, name) } else { 0 }
   value_at = match layout.value_column {
     some(name) => find_column(headings, name)
@@ -69,18 +72,30 @@ fn find_columns(headings: [Text], layout: Layout) -> (Int, Int) {
   }
 
   if name_at == value_at { fail Problem.unclear_columns(headings) }
+
+  // Without this, a file that has no headings would silently lose its first region.
+  if layout.value_column is none and looks_like_value(headings[value_at], layout.missing_marks) {
+    fail Problem.no_header
+  }
+
   (name_at, value_at)
+}
+
+fn looks_like_value(cell: Str, missing_marks: [Text]) -> Bool {
+  is_marked_missing(cell, missing_marks) or Number.read(cell) is not none
 }
 
 fn find_column(headings: [Text], name: Str) -> Int {
   headings.find_where(heading => heading == name) else fail Problem.no_such_column(name, headings)
 }
 
+fn is_marked_missing(cell: Str, missing_marks: [Text]) -> Bool {
+  cell.lower_ascii() is "" | "na" | "n/a" or missing_marks.any(mark => mark == cell)
+}
+
 // Returns none if the cell says that the value is missing.
 fn read_value(cell: Str, missing_marks: [Text], line: Int) -> Number? {
-  if cell.lower_ascii() is "" | "na" | "n/a" or missing_marks.any(mark => mark == cell) {
-    return none
-  }
+  if is_marked_missing(cell, missing_marks) { return none }
 
   number = Number.read(cell) else fail Problem.not_a_number(line, cell)
 

@@ -26,11 +26,16 @@ test "columns are chosen by their headings" {
 
 test "columns aren't guessed" {
   expect read(
-    each("", "rent\n950\n", "town,id,rent\nAsh,7,950\n"),
+    each("rent\n950\n", "town,id,rent\nAsh,7,950\n"),
     Layout {},
   ) fails Problem.unclear_columns(_)
   expect read("rent,town\n", Layout { value_column: "rent" }) fails Problem.unclear_columns(_)
   expect read("town,rent\n", Layout { value_column: "pay" }) fails Problem.no_such_column("pay", _)
+}
+
+test "a first line of data isn't taken for headings" {
+  expect read(each("", "Ash,950\nElm,800\n", "Ash,\nElm,800\n"), Layout {}) fails Problem.no_header
+  expect read("town,2026\nAsh,950\n", Layout { value_column: "2026" }) == [known("Ash", 950)]
 }
 
 test "a bad row is refused with its line" {
