@@ -17,3 +17,21 @@
 4. A missing value is never shown as zero or given a band, and a zero is never shown as missing.
 5. Every boundary that I require is in every legend, exactly as I gave it.
 6. I'm told of every region whose color depends on which legend I choose, and of no other.
+
+## Other rules
+- Halves round away from zero, and zero is printed with no sign.
+- A figure that's on a boundary is in the band above it.
+- Groups are measured by their printed figures, and every region counts equally.
+- Of the numbers that would group the figures in the same way, the boundary is the roundest, and of
+  equally round ones the nearest to the middle of the gap.
+- No two legends group the regions in the same way, so fewer than three are offered if fewer exist.
+- A fit is rounded down, so 100.0% means that each band has only one figure.
+- The file is UTF-8, separated by commas, and starts with headings. Blank rows are skipped. A blank
+  or repeated name, or a value that's neither a number nor marked as missing, stops the run.
+- A number may have commas between thousands, and an exponent from -999 to 999. A decimal comma is
+  refused, unless it could be a thousands separator: 1,234 is always over a thousand.
+- NA and N/A match in any case. A `--missing` mark matches exactly, or as a number.
+- A figure or a required boundary has at most 18 digits, counted down to the precision or to the
+  last digit of any required boundary, whichever is finer. A longer one is refused.
+- Regions that round across a required boundary are listed in the comparison, and not in the CSV.
+- The CSV is for mapping tools, so names are written as they were read, with no spreadsheet escapes.
