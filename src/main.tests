@@ -2,6 +2,8 @@
 import csv
 import random
 import server/scenarios { CommandResult, run_command }
+import ./scale { Rounding }
+import ./search { Proposal, Search }
 
 const rents = """
   region,rent
@@ -208,6 +210,27 @@ test "bad options are refused" with scenarios {
   with_tool(() => {
     for options in ["", "-p 0", "-p 5", "-p -1", "-p 1 -b 0", "-p 1 -r average"] {
       expect run_command("rents.csv {options}") is CommandResult { exit_code: 2, stdout: "", .. }
+    }
+  })
+}
+
+test "if Python doesn't answer, nothing is printed and the exit code is 3" with scenarios {
+  with_tool(() => {
+    Rounding.count_units.answer_next(:malformed)
+    expect run_command("rents.csv -p 1") == refusal(3, "Python didn't answer")
+
+    Search.propose.answer_next(:malformed)
+    expect run_command("rents.csv -p 1") == refusal(3, "Python didn't answer")
+  })
+}
+
+test "if the search breaks a rule, nothing is printed and the exit code is 3" with scenarios {
+  moved = Proposal { boundaries: [1000], styles: [:balanced, :tightest, :roundest], fit: 848 }
+  with_tool(() => {
+    for format in ["", "--csv"] {
+      Search.propose.answer_next(:ok([moved]))
+      expect run_command("rents.csv -p 1 -b 2 -r 999 {format}")
+        == refusal(3, "the search broke a rule, so nothing is offered")
     }
   })
 }
