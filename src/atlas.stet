@@ -1,7 +1,8 @@
 // Joins the regions to their figures and to the legends on offer.
+import ./groupings { Obstacle }
 import ./legend { Band, BandCount, Brief }
 import ./numbers { Number }
-import ./offer { Obstacle, Offer }
+import ./offer { Offer }
 import ./regions { Region }
 import ./scale { Precision, Scale }
 

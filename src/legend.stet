@@ -13,7 +13,7 @@ pub fn Brief.known_figures(self) -> List<Int> { @figures.filter_map(figure => fi
 // What a band's label says, as in "800 to under 1,000". The two outer bands have an open end.
 pub data Band { from: Int?, below: Int? }
 
-spec fn admits(band: Band, figure: Int) -> Bool {
+pub spec fn admits(band: Band, figure: Int) -> Bool {
   not (band.from is some(from) and figure < from)
     and not (band.below is some(below) and figure >= below)
 }
@@ -27,10 +27,17 @@ pub fn Band.holds(self, figure: Int) -> Bool {
 
 pub type Legend {
   pub readonly brief: Brief,
+  pub readonly boundaries: List<Int>,
   pub readonly bands: List<Band>,    // lowest first
   pub readonly band_of: List<Int?>,  // each region's position in `bands`
 }
   claim @bands.size == @brief.band_count and @band_of.size == @brief.figures.size
+  claim keeps_rules(@brief, @boundaries)
+
+  // The labels leave no gap, even where there's no figure, and the outer ones are open.
+  claim every at, band in @bands {
+    band.from == @boundaries.get(at - 1) and band.below == @boundaries.get(at)
+  }
 
   // A region has a band if its value is known, even as zero, and never if it's missing.
   claim every region, figure in @brief.figures { (figure is none) == (@band_of[region] is none) }
@@ -65,7 +72,7 @@ pub type Legend {
     }
   }
 
-spec fn is_between(boundaries: [Int], band: Int, figure: Int) -> Bool {
+pub spec fn is_between(boundaries: [Int], band: Int, figure: Int) -> Bool {
   admits(Band { from: boundaries.get(band - 1), below: boundaries.get(band) }, figure)
 }
 
@@ -77,14 +84,17 @@ spec fn leaves_no_band_empty(figures: [Int?], boundaries: [Int]) -> Bool {
   }
 }
 
+pub spec fn keeps_rules(brief: Brief, boundaries: [Int]) -> Bool {
+  boundaries.size == brief.band_count - 1
+    and boundaries.is_sorted()
+    and brief.required.all(boundary => boundaries.has(boundary))
+    and leaves_no_band_empty(brief.figures, boundaries)
+}
+
 // Returns none if these boundaries would break a rule.
 pub fn Legend.checked(brief: Brief, boundaries: [Int]) -> Legend? {
-  claim if result is some(legend) { legend.brief == brief }
-  claim (result is not none)
-    == (boundaries.size == brief.band_count - 1
-      and boundaries.is_sorted()
-      and brief.required.all(boundary => boundaries.has(boundary))
-      and leaves_no_band_empty(brief.figures, boundaries))
+  claim if result is some(legend) { legend.brief == brief and legend.boundaries == boundaries }
+  claim (result is not none) == keeps_rules(brief, boundaries)
 
   if boundaries.size != brief.band_count - 1 or not boundaries.is_sorted() { return none }
   if not brief.required.all(boundary => boundaries.has(boundary)) { return none }
@@ -100,7 +110,7 @@ pub fn Legend.checked(brief: Brief, boundaries: [Int]) -> Legend? {
     }
   }
 
-  Legend { brief, bands: bands_between(boundaries), band_of }
+  Legend { brief, boundaries, bands: bands_between(boundaries), band_of }
 }
 
 // A figure that's on a boundary goes in the band above it.

@@ -1,28 +1,7 @@
 // The legends that an editor chooses from, or the reason that there can't be any.
-import ./legend { Band, Brief, Legend, bands_between }
+import ./groupings { Obstacle, find_obstacle, is_impossible }
+import ./legend { Brief, Legend }
 import ./search { PerMille, Search, Style }
-
-// Why no legend can keep the rules.
-pub type Obstacle =
-  | no_figures
-  | too_many_required(bands_needed: Int)
-  | nothing_in(Band)  // The required boundaries alone leave this range with no figure.
-  | too_few_figures(distinct: Int)
-
-// Returns none if the brief can be met.
-fn find_obstacle(brief: Brief) -> Obstacle? {
-  distinct = Set.of(brief.known_figures()).keys()
-  required = Set.of(brief.required).keys().sorted()
-  if distinct.is_empty() { return :no_figures }
-
-  for band in bands_between(required) {
-    if not distinct.any(figure => band.holds(figure)) { return :nothing_in(band) }
-  }
-
-  if required.size >= brief.band_count { return :too_many_required(required.size + 1) }
-  if distinct.size < brief.band_count { return :too_few_figures(distinct.size) }
-  none
-}
 
 pub data Choice { legend: Legend, styles: List<Style>, fit: PerMille }
 
@@ -35,6 +14,7 @@ pub data WrongAnswer {}
 
 pub fn Offer.new(brief: Brief) -> Offer {
   claim if succeeds { result.brief == brief }
+  claim if fails Obstacle(_) { is_impossible(brief) }
 
   if find_obstacle(brief) is some(obstacle) { fail obstacle }
   :ok(proposals) = Search.propose(brief.known_figures(), brief.band_count, brief.required)

@@ -1,3 +1,4 @@
+import ./legend { Band }
 import ./search { Proposal }
 
 fn brief(band_count: Int, required: List<Int> = []) -> Brief {
