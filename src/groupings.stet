@@ -1,7 +1,7 @@
-// Works out whether a brief can be met, by counting and with no search.
+// Works out whether a brief can be met, and in how many ways, by counting and with no search.
 part proofs/groupings
 
-import ./legend { Band, Brief, admits, bands_between, is_between, keeps_rules }
+import ./legend { Band, Brief, Legend, admits, bands_between, is_between, keeps_rules }
 
 // Why no legend can keep the rules.
 pub type Obstacle =
@@ -79,4 +79,63 @@ pub fn find_obstacle(brief: Brief) -> Obstacle? {
   if required.size >= brief.band_count { return :too_many_required(required.size + 1) }
   if figures.size < brief.band_count { return :too_few_figures(figures.size) }
   none
+}
+
+pub const legends_wanted = 3
+
+pub spec fn all_differ(legends: [Legend]) -> Bool { legends.all_distinct(legend => legend.band_of) }
+
+// Any legend for this brief groups the regions as one of these does.
+pub spec fn is_every_grouping(brief: Brief, legends: [Legend]) -> Bool {
+  every other: Legend {
+    if other.brief == brief {
+      any legend in legends { legend.band_of == other.band_of }
+    }
+  }
+}
+
+// Returns true if there are three legends that each group the regions differently, or as many as
+// there can be.
+pub fn is_full_choice(brief: Brief, legends: [Legend]) -> Bool {
+  proved require every legend in legends { legend.brief == brief }
+  claim if result {
+    1 <= legends.size <= legends_wanted
+      and all_differ(legends)
+      and (legends.size == legends_wanted or is_every_grouping(brief, legends))
+  }
+
+  for at, legend in legends {
+    invariant all_differ(legends[..at])
+
+    if legends[..at].any(earlier => earlier.band_of == legend.band_of) { return false }
+  }
+
+  // A grouping puts each free boundary in a free gap. There are at least as many ways to do that as
+  // there are gaps, unless it has to fill none or all of them.
+  outline = Outline(brief)
+  free_boundaries = brief.band_count - 1 - outline.required.size
+  free_gaps = outline.figures.size - 1 - outline.required.size
+  if free_boundaries == 0 or free_boundaries == free_gaps {
+    [only] = legends else return false
+    prove every other: Legend {
+      if other.brief == brief { only.band_of == other.band_of }
+    } by {
+      one_grouping(outline, only, other)
+    }
+
+    return true
+  }
+
+  if free_boundaries == 1 and free_gaps == 2 {
+    [a, b] = legends else return false
+    prove every other: Legend {
+      if other.brief == brief { a.band_of == other.band_of or b.band_of == other.band_of }
+    } by {
+      two_groupings(outline, a, b, other)
+    }
+
+    return true
+  }
+
+  legends.size == legends_wanted
 }

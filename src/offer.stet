@@ -1,15 +1,25 @@
 // The legends that an editor chooses from, or the reason that there can't be any.
-import ./groupings { Obstacle, find_obstacle, is_impossible }
+import ./groupings { Obstacle, find_obstacle, is_full_choice, is_impossible }
 import ./legend { Brief, Legend }
 import ./search { PerMille, Search, Style }
 
 pub data Choice { legend: Legend, styles: List<Style>, fit: PerMille }
 
 pub type Offer { pub readonly brief: Brief, pub readonly choices: List<Choice> }
-  claim @choices.size >= 1
+  claim 1 <= @choices.size <= 3
   claim every choice in @choices { choice.legend.brief == @brief }
 
-// The search proposed nothing, or a legend that breaks a rule.
+  // No two legends group the regions alike.
+  claim @choices.all_distinct(choice => choice.legend.band_of)
+
+  // Fewer than three are offered only if there's no other way to group the regions.
+  claim every other: Legend {
+    if @choices.size < 3 and other.brief == @brief {
+      any choice in @choices { choice.legend.band_of == other.band_of }
+    }
+  }
+
+// The search proposed a legend that breaks a rule, two that are alike, or too few or too many.
 pub data WrongAnswer {}
 
 pub fn Offer.new(brief: Brief) -> Offer {
@@ -26,7 +36,7 @@ pub fn Offer.new(brief: Brief) -> Offer {
     choices.push(Choice { legend: checked, styles: proposal.styles, fit: proposal.fit })
   }
 
-  if choices.is_empty() { fail WrongAnswer {} }
+  if not is_full_choice(brief, choices.map(choice => choice.legend)) { fail WrongAnswer {} }
   Offer { brief, choices }
 }
 

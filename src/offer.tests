@@ -23,14 +23,18 @@ test "a boundary that's required twice counts once" {
 // Returns the numbers from 0 to 4 whose bits are set.
 fn members(bits: Int) -> List<Int> { [0, 1, 2, 3, 4].filter(at => (bits >> at) % 2 == 1) }
 
-test "a small brief is refused only if no boundaries at all would meet it" {
+test "a small brief gets three groupings or all there are, and is refused if there's none" {
   for figure_bits in 0..32 {
     for required_bits in 0..32 {
       for band_count in 1..=6 {
         figures: List<Int?> = members(figure_bits).map(figure => some(figure))
         small = Brief { figures, band_count, required: members(required_bits) }
-        if any bits in 0..32 { Legend.checked(small, members(bits)) is not none } {
-          expect Offer(small).choices.size >= 1
+        possible = List
+          .filled_by(32, bits => members(bits))
+          .filter_map(boundaries => Legend.checked(small, boundaries))
+        ways = Set.of(possible.map(legend => legend.band_of)).size
+        if ways > 0 {
+          expect Offer(small).choices.size == min(ways, 3)
         } else {
           expect Offer(small) fails Obstacle(_)
         }
@@ -45,6 +49,28 @@ test "a wrong answer from Python is never offered" {
 
   Search.propose.answer_next(:ok([]))
   expect Offer(brief(2)) fails WrongAnswer {}
+}
+
+test "legends that group the regions alike aren't offered" {
+  Search.propose.answer_next(:ok([proposing([15]), proposing([each(15, 20)])]))
+  expect Offer(brief(2)) fails WrongAnswer {}
+}
+
+// Has the next search give Python's real answer to this brief, after `spoil` has changed it.
+fn answer_wrongly(asked: Brief, spoil: fn(edit List<Proposal>)) {
+  :ok(found) = Search.propose(asked.known_figures(), asked.band_count, asked.required)
+    else panic("Python answers")
+  var proposals = found
+  spoil(edit proposals)
+  Search.propose.answer_next(:ok(proposals))
+}
+
+test "Python can't leave out a legend, whether two, three or four exist" {
+  figures: List<Int?> = [10, 20, 30, 40, 50]
+  asked = Brief { figures: figures[..each(3, 4, 5)], band_count: 2, required: [] }
+  left_out = each(1, 2)
+  answer_wrongly(asked, (edit found) => found.truncate(found.size - left_out))
+  expect Offer(asked) fails WrongAnswer {}
 }
 
 test "the regions between two legends' boundaries are contested" {
