@@ -1,4 +1,5 @@
 // The legends that an editor chooses from, or the reason that there can't be any.
+import ./fit { fit_of }
 import ./groupings { Obstacle, find_obstacle, is_full_choice, is_impossible }
 import ./legend { Brief, Legend }
 import ./search { PerMille, Search, Style }
@@ -8,6 +9,8 @@ pub data Choice { legend: Legend, styles: List<Style>, fit: PerMille }
 pub type Offer { pub readonly brief: Brief, pub readonly choices: List<Choice> }
   claim 1 <= @choices.size <= 3
   claim every choice in @choices { choice.legend.brief == @brief }
+  claim every choice in @choices { choice.fit == fit_of(choice.legend) }
+  claim has_sound_styles(@choices)
 
   // No two legends group the regions alike.
   claim @choices.all_distinct(choice => choice.legend.band_of)
@@ -19,7 +22,18 @@ pub type Offer { pub readonly brief: Brief, pub readonly choices: List<Choice> }
     }
   }
 
-// The search proposed a legend that breaks a rule, two that are alike, or too few or too many.
+// Each style names one legend, the balanced one is first, and none fits better than the tightest.
+// Whether each is the best of its style would take another search to tell.
+fn has_sound_styles(choices: [Choice]) -> Bool {
+  styles = choices.flat_map(choice => choice.styles)
+  Style.all.all(style => styles.count(each => each == style) == 1)
+    and choices.first() is some(first)
+    and first.styles.has(:balanced)
+    and choices.first_where(choice => choice.styles.has(:tightest)) is some(tightest)
+    and choices.all(choice => choice.fit <= tightest.fit)
+}
+
+// What the search proposed would break one of the claims of a Legend or an Offer.
 pub data WrongAnswer {}
 
 pub fn Offer.new(brief: Brief) -> Offer {
@@ -33,10 +47,12 @@ pub fn Offer.new(brief: Brief) -> Offer {
   var choices = List<Choice>()
   for proposal in proposals {
     checked = Legend.checked(brief, proposal.boundaries) else fail WrongAnswer {}
+    if proposal.fit != fit_of(checked) { fail WrongAnswer {} }
     choices.push(Choice { legend: checked, styles: proposal.styles, fit: proposal.fit })
   }
 
   if not is_full_choice(brief, choices.map(choice => choice.legend)) { fail WrongAnswer {} }
+  if not has_sound_styles(choices) { fail WrongAnswer {} }
   Offer { brief, choices }
 }
 

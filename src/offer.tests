@@ -5,7 +5,10 @@ fn brief(band_count: Int, required: List<Int> = []) -> Brief {
   Brief { figures: [10, 20, none, 20, 30], band_count, required }
 }
 
-fn proposing(boundaries: List<Int>) -> Proposal { Proposal { boundaries, styles: [], fit: 0 } }
+// Either way to cut the brief's figures in two removes two thirds of their spread.
+fn proposing(boundaries: List<Int>, styles: List<Style> = []) -> Proposal {
+  Proposal { boundaries, styles, fit: 666 }
+}
 
 test "each obstacle is named" {
   expect Offer(Brief { figures: [none], band_count: 1, required: [] }) fails Obstacle.no_figures
@@ -44,7 +47,7 @@ test "a small brief gets three groupings or all there are, and is refused if the
 }
 
 test "a wrong answer from Python is never offered" {
-  Search.propose.answer_next(:ok([proposing([15]), proposing([25])]))
+  Search.propose.answer_next(:ok([proposing([15], Style.all), proposing([25])]))
   expect Offer(brief(2, [15])) fails WrongAnswer {}
 
   Search.propose.answer_next(:ok([]))
@@ -52,7 +55,7 @@ test "a wrong answer from Python is never offered" {
 }
 
 test "legends that group the regions alike aren't offered" {
-  Search.propose.answer_next(:ok([proposing([15]), proposing([each(15, 20)])]))
+  Search.propose.answer_next(:ok([proposing([15], Style.all), proposing([each(15, 20)])]))
   expect Offer(brief(2)) fails WrongAnswer {}
 }
 
@@ -73,8 +76,31 @@ test "Python can't leave out a legend, whether two, three or four exist" {
   expect Offer(asked) fails WrongAnswer {}
 }
 
+test "a fit that isn't the legend's own is never offered" {
+  (at, fit) = (each(0, 1), each(0, 665, 667, 1000))
+  answer_wrongly(brief(2), (edit found) => found[at].fit = fit)
+  expect Offer(brief(2)) fails WrongAnswer {}
+}
+
+test "styles can't be dropped, repeated or put on a legend that plainly isn't theirs" {
+  wrong: List<(List<Style>, List<Style>)> = [
+    ([:balanced, :tightest], []),
+    ([:balanced, :tightest, :roundest], [:roundest]),
+    ([:tightest, :roundest], [:balanced]),
+    ([:balanced, :roundest], [:tightest]),
+  ]
+  (first, second) = wrong[each(0..4)]
+  uneven = Brief { figures: [10, 20, 90], band_count: 2, required: [] }
+  answer_wrongly(uneven, (edit found) => {
+    found[0].styles = first
+    found[1].styles = second
+  })
+
+  expect Offer(uneven) fails WrongAnswer {}
+}
+
 test "the regions between two legends' boundaries are contested" {
-  Search.propose.answer_next(:ok([proposing([15]), proposing([25])]))
+  Search.propose.answer_next(:ok([proposing([15], Style.all), proposing([25])]))
   offer = Offer(brief(2))
   expect [0, 1, 2, 3, 4].filter(region => offer.is_contested(region)) == [1, 3]
 }
