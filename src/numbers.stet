@@ -1,4 +1,7 @@
 // Reads and prints decimal numbers exactly. No float is used, since 2.675 has to round as 2.675.
+part proofs/numbers
+
+import ./amounts { Amount, magnitude, nearest }
 
 // The number `digits` × 10^`exponent`. `digits` has no zero at either end, and is empty for zero,
 // so numbers are equal however they were written.
@@ -7,8 +10,23 @@ pub type Number {
   pub readonly digits: Text,
   pub readonly exponent: Int,
 }
+  claim are_digits(@digits)
+
+spec fn are_digits(text: [u8]) -> Bool {
+  every byte in text { '0' <= byte <= '9' }
+}
+
+spec fn signed(is_negative: Bool, count: Int) -> Int {
+  if is_negative { -count } else { count }
+}
+
+pub spec fn Number.amount(self) -> Amount {
+  Amount { count: signed(@is_negative, value_of_digits(@digits, 10)), exponent: @exponent }
+}
 
 fn Number.new(is_negative: Bool, digits: Str, exponent: Int) -> Number {
+  proved require are_digits(digits)
+
   significant = digits.trim_chars("0")
   if significant.is_empty() {
     return Number { is_negative: false, digits: "", exponent: 0 }
@@ -45,6 +63,50 @@ pub fn Number.is_below(self, other: Number) -> Bool {
 fn Number.is_nearer_zero(self, other: Number) -> Bool {
   if @is_zero() or other.is_zero() { return not other.is_zero() }
   (@digits.size + @exponent, @digits[..]) < (other.digits.size + other.exponent, other.digits[..])
+}
+
+// Rounds to a multiple of 10^`step`, and returns how many steps that is, if an Int can hold it.
+pub fn Number.steps(self, step: Int) -> Int? {
+  spec exact = @amount().rounded(step).count
+  claim if result is some(steps) { steps == exact } else { magnitude(exact) > Int.max_value() }
+
+  dropped = step - @exponent
+  steps = try if dropped > 0 {
+    drop_digits(@digits, dropped)
+  } else {
+    add_zeros(try count_in(@digits), -dropped)
+  }
+
+  if @is_negative { -steps } else { steps }
+}
+
+fn count_in(digits: [u8]) -> Int? {
+  proved require are_digits(digits)
+  spec exact = value_of_digits(digits, 10)
+  claim if result is some(count) { count == exact } else { exact > Int.max_value() }
+
+  if digits.is_empty() { 0 } else { digits.parse_digits(10) }
+}
+
+// The first digit that's dropped decides the rounding, however many follow it.
+fn drop_digits(digits: [u8], dropped: Int) -> Int? {
+  proved require are_digits(digits), dropped > 0
+  spec exact = nearest(value_of_digits(digits, 10), Int(10).power(dropped))
+  claim if result is some(count) { count == exact } else { exact > Int.max_value() }
+
+  proof first_dropped_decides(digits, dropped)
+  kept = digits.size - dropped
+  if kept < 0 { return 0 }
+  (try count_in(digits[..kept])).checked_add(Int(digits[kept] >= '5'))
+}
+
+// Returns `count` × 10^`zeros`, if an Int can hold it.
+pub fn add_zeros(count: Int, zeros: Int) -> Int? {
+  require zeros >= 0
+  spec exact = count * Int(10).power(zeros)
+  claim if result is some(product) { product == exact } else { magnitude(exact) > Int.max_value() }
+
+  if count == 0 { 0 } else { count.checked_mul(try 10.checked_pow(zeros)) }
 }
 
 // Prints every digit, with commas between the thousands and at least `min_places` decimal places.

@@ -50,3 +50,17 @@ test "numbers compare by their values" (a: i16, b: i16) {
   expect Number.of_units(a, shift).is_below(Number.of_units(b, 0)) == (Int(a) * 10.pow(shift) < b)
   expect Number.of_units(b, 0).is_below(Number.of_units(a, shift)) == (b < Int(a) * 10.pow(shift))
 }
+
+fn steps_in(text: Str, step: Int) -> Int? {
+  (Number.read(text) else panic("that's a number")).steps(step)
+}
+
+test steps_in {
+  "2.675", -2 => 268
+  "-2.5", 0   => -3
+  "0.5", 0    => 1
+  "0.05", 0   => 0
+  "1200", -1  => 12_000
+  "0", -999   => 0
+  "1e19", 0   => none
+}
