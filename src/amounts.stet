@@ -29,3 +29,8 @@ pub spec fn nearest(count: Int, step: Int) -> Int {
   steps = (2 * magnitude(count) + step) / (2 * step)
   if count < 0 { -steps } else { steps }
 }
+
+pub proof fn same_in_units(amount: Amount, unit: Int) {
+  require unit <= amount.exponent
+  claim Amount { count: amount.in_units(unit), exponent: unit }.equals(amount)
+}

@@ -63,6 +63,7 @@ fn run(options: Options) {
     fail match e {
       atlas.Impossible(why) => failure(:impossible, "no legend is possible: {why.reason}")
       scale.TooManyDigits(number) => failure(:bad_input, "{number}")
+      scale.WrongRounding(_) => failure(:internal, "the rounding was wrong, so nothing is offered")
       offer.WrongAnswer(_) => failure(:internal, "the search broke a rule, so nothing is offered")
       NoAnswer(_) => failure(:internal, "Python didn't answer")
     }

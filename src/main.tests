@@ -234,3 +234,11 @@ test "if the search breaks a rule, nothing is printed and the exit code is 3" wi
     }
   })
 }
+
+test "if the rounding is wrong, nothing is printed and the exit code is 3" with scenarios {
+  with_tool(() => {
+    Rounding.count_units.answer_next(:ok([0, 420, 999, 1130, 1480]))
+    expect run_command("rents.csv -p 1")
+      == refusal(3, "the rounding was wrong, so nothing is offered")
+  })
+}

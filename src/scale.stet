@@ -1,5 +1,7 @@
 // Rounds values to the figures that are printed. scale.py answers the port, with `decimal`.
-import ./numbers { Number }
+// Each of its answers is checked against the number's own digits.
+import ./amounts { Amount, magnitude, same_in_units }
+import ./numbers { Number, add_zeros }
 
 // The step that figures are rounded to, such as 0.1, 1 or 100.
 pub type Precision = Number
@@ -7,13 +9,40 @@ pub type Precision = Number
 
 // Figures are multiples of 10^`step`. They and the boundaries are counted in units of 10^`unit`,
 // which is smaller than a step only if a required boundary has more digits than the figures.
-pub data Scale { step: Int, unit: Int }
+pub data Scale { step: Int, unit: Int } where unit <= step
+
+pub spec fn Scale.amount(self, units: Int) -> Amount { Amount { count: units, exponent: @unit } }
+
+// Each figure is the value in the same position, rounded to a step, and is none if that's missing.
+pub spec fn Scale.are_figures_of(self, figures: [Int?], values: [Number?]) -> Bool {
+  figures.size == values.size and every at, value in values {
+    match value {
+      some(known) =>
+        figures[at] is some(figure) and @amount(figure).equals(known.amount().rounded(@step))
+      none => figures[at] is none
+    }
+  }
+}
+
+pub spec fn Scale.are_exactly(self, units: [Int], numbers: [Number]) -> Bool {
+  units.size == numbers.size
+    and every at, number in numbers { @amount(units[at]).equals(number.amount()) }
+}
+
+spec fn Scale.can_count(self, numbers: [Number]) -> Bool {
+  every number in numbers { number.is_zero() or @unit <= number.exponent }
+}
+
+const too_many_units = 10.pow(18)
 
 pub port Rounding {
   // Rounds each number to a multiple of 10^`step`, with halves going away from zero, and counts
   // that in units of 10^`unit`. A count of more than 18 digits is none.
   count_units(numbers: [Text], step: Int, unit: Int) readonly within forever -> List<Int?>
 }
+
+// Python's answer had a wrong figure, or too few or too many.
+pub data WrongRounding {}
 
 pub data TooManyDigits { number: Number, unit: Number }
 
@@ -24,6 +53,8 @@ pub TooManyDigits is Shown {
 }
 
 pub fn Scale.new(precision: Precision, required: [Number]) -> Scale {
+  claim result.step == precision.exponent and result.can_count(required)
+
   var unit = precision.exponent
   for boundary in required {
     if not boundary.is_zero() { unit = min(unit, boundary.exponent) }
@@ -34,39 +65,90 @@ pub fn Scale.new(precision: Precision, required: [Number]) -> Scale {
 
 // Returns the figure that's printed for each value.
 pub fn Scale.figures(self, values: [Number?]) -> List<Int?> {
-  claim if succeeds {
-    result.size == values.size
-      and every at, value in values { (value is none) == (result[at] is none) }
-  }
+  claim if succeeds { @are_figures_of(result, values) }
 
   // Python never sees a missing value, so it can't make a figure of one.
   known = @count_units(values.filter_map(value => value), @step)
   var figures = List<Int?>(), next = 0
-  for value in values {
-    if value is none {
-      figures.push(none)
-    } else {
+  for at, value in values {
+    invariant next == values[..at].filter_map(each => each).size
+    invariant @are_figures_of(figures, values[..at])
+
+    if value is some(number) {
+      proof keeps_its_turn(values, at)
+      proof same_in_units(number.amount().rounded(@step), @unit)
+      prove known[next] == @units_in(number, @step)
       figures.push(known[next])
       next += 1
+    } else {
+      figures.push(none)
     }
   }
 
   figures
 }
 
+proof fn keeps_its_turn(values: [Number?], at: Int) {
+  require 0 <= at < values.size, values[at] is not none
+  claim identical(
+    values.filter_map(value => value).get(values[..at].filter_map(value => value).size),
+    values[at],
+  )
+
+  if at < values.size - 1 { keeps_its_turn(values[..values.size - 1], at) }
+}
+
 // Counts boundaries that this scale was made for, with no rounding.
-pub fn Scale.exactly(self, boundaries: [Number]) -> List<Int> { @count_units(boundaries, @unit) }
+pub fn Scale.exactly(self, boundaries: [Number]) -> List<Int> {
+  proved require @can_count(boundaries)
+  claim if succeeds { @are_exactly(result, boundaries) }
+
+  @count_units(boundaries, @unit)
+}
+
+spec fn Scale.units_in(self, number: Number, step: Int) -> Int {
+  number.amount().rounded(step).in_units(@unit)
+}
 
 fn Scale.count_units(self, numbers: [Number], step: Int) -> List<Int> {
+  require @unit <= step
+  claim if succeeds {
+    result.size == numbers.size
+      and every at, number in numbers { result[at] == @units_in(number, step) }
+  }
+
+  claim if fails TooManyDigits(long) { magnitude(@units_in(long.number, step)) >= too_many_units }
+
   :ok(counts) = Rounding.count_units(numbers.map(number => number.scientific()), step, @unit)
     else fail NoAnswer {}
+  if counts.size != numbers.size { fail WrongRounding {} }
 
   var units = List<Int>()
   for at, number in numbers {
+    if not @is_right_count(counts[at], number, step) { fail WrongRounding {} }
     units.push(counts[at] else fail TooManyDigits { number, unit: Number.of_units(1, @unit) })
   }
 
   units
+}
+
+fn Scale.is_right_count(self, answer: Int?, number: Number, step: Int) -> Bool {
+  require @unit <= step
+  spec exact = @units_in(number, step)
+  claim result
+    == if magnitude(exact) < too_many_units {
+      answer is some(count) and count == exact
+    } else {
+      answer is none
+    }
+
+  if number.steps(step) is some(steps)
+      and add_zeros(steps, step - @unit) is some(units)
+      and -too_many_units < units < too_many_units {
+    answer == units
+  } else {
+    answer is none
+  }
 }
 
 pub fn Scale.number(self, units: Int) -> Number { Number.of_units(units, @unit) }

@@ -46,3 +46,41 @@ test "rounding agrees with whole-number arithmetic" (thousandths: i32, dropped: 
   rounded = Int(thousandths).sign() * ((Int(thousandths).abs() + step / 2) / step) * step
   expect number(printed("{thousandths}e-3", "1e{dropped - 3}")) == Number.of_units(rounded, -3)
 }
+
+test "figures that are misrounded, swapped, left out or added are refused" {
+  wrong: List<List<Int?>> = [
+    [20, -70],   // a half that goes to the even step
+    [25, -74],   // not rounded
+    [30, 70],    // a lost sign
+    [-70, 30],   // another region's
+    [30, none],  // said to be too long
+    [30],
+    [30, -70, 0],
+    [],
+  ]
+  Rounding.count_units.answer_next(:ok(wrong[each(0..8)]))
+  expect Scale(number("10"), []).figures([number("25"), none, number("-74")]) fails WrongRounding {}
+}
+
+test "a figure that's too long can't be passed off as a shorter one" {
+  Rounding.count_units.answer_next(:ok([
+    each(0, 999_999_999_999_999_999, 1_000_000_000_000_000_000),
+  ]))
+  expect printed(each("1e18", "1e30"), "1") fails WrongRounding {}
+}
+
+test "a required boundary that's rounded or dropped is refused" {
+  required = [number("1187.43")]
+  wrong: List<List<Int?>> = [[118_700], []]
+  Rounding.count_units.answer_next(:ok(wrong[each(0, 1)]))
+  expect Scale(number("1"), required).exactly(required) fails WrongRounding {}
+}
+
+test "Python's rounding passes the check at every size" (high: Int, low: u64) {
+  value = number("{high}.{low}")
+  for step in -22..22 {
+    _ = Scale { step, unit: step - 2 }.figures([value]) catch TooManyDigits(_) { [] }
+  }
+
+  expect Scale { step: 22, unit: 0 }.figures([value]) == [0]
+}
