@@ -1,5 +1,5 @@
 // Joins the regions to their figures and to the legends on offer.
-import ./groupings { Obstacle }
+import ./groupings { Obstacle, is_impossible }
 import ./legend { Band, BandCount, Brief }
 import ./numbers { Number }
 import ./offer { Offer }
@@ -8,6 +8,7 @@ import ./scale { Precision, Scale }
 
 pub type Atlas {
   pub readonly regions: List<Region>,
+  pub readonly required: List<Number>,  // as the editor gave them
   pub readonly scale: Scale,
   pub readonly offer: Offer,
 }
@@ -16,6 +17,19 @@ pub type Atlas {
   // Just the regions whose values are missing have no figure, and so no band.
   claim every at, region in @regions {
     (region.value is none) == (@offer.brief.figures[at] is none)
+  }
+
+  // Each figure is its own region's value, rounded.
+  claim @scale.are_figures_of(@offer.brief.figures, @regions.map(region => region.value))
+
+  // The required boundaries are the editor's, and none is dropped, moved or added.
+  claim @scale.are_exactly(@offer.brief.required, @required)
+
+  // Whichever legend she chooses, each is one of its boundaries.
+  claim every number in @required {
+    every choice in @offer.choices {
+      any boundary in choice.legend.boundaries { @scale.amount(boundary).equals(number.amount()) }
+    }
   }
 
 // No legend can keep the rules.
@@ -28,7 +42,21 @@ pub fn Atlas.new(
   required: [Number],
 ) -> Atlas {
   claim if succeeds {
-    result.regions == regions and result.offer.brief.band_count == band_count
+    result.regions == regions
+      and result.scale.step == precision.exponent
+      and result.offer.brief.band_count == band_count
+      and result.required == required
+  }
+
+  // It's called impossible only if no boundaries would keep the rules for just what she asked.
+  claim if fails Impossible(_) {
+    any Offer.new(brief) failed _ {
+      is_impossible(brief)
+        and brief.band_count == band_count
+        and Scale(precision, required)
+          .are_figures_of(brief.figures, regions.map(region => region.value))
+        and Scale(precision, required).are_exactly(brief.required, required)
+    }
   }
 
   scale = Scale(precision, required)
@@ -41,7 +69,7 @@ pub fn Atlas.new(
     fail Impossible { reason: explain(obstacle, scale) }
   }
 
-  Atlas { regions, scale, offer }
+  Atlas { regions, required, scale, offer }
 }
 
 fn explain(obstacle: Obstacle, scale: Scale) -> Text {
