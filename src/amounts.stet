@@ -10,6 +10,10 @@ pub spec fn Amount.equals(self, other: Amount) -> Bool {
   @in_units(other.exponent) == other.in_units(@exponent)
 }
 
+pub spec fn Amount.is_below(self, other: Amount) -> Bool {
+  @in_units(other.exponent) < other.in_units(@exponent)
+}
+
 pub spec fn magnitude(count: Int) -> Int { max(count, -count) }
 
 // The nearest multiple of 10^`step`, with halves going away from zero.
@@ -33,4 +37,28 @@ pub spec fn nearest(count: Int, step: Int) -> Int {
 pub proof fn same_in_units(amount: Amount, unit: Int) {
   require unit <= amount.exponent
   claim Amount { count: amount.in_units(unit), exponent: unit }.equals(amount)
+}
+
+// Two amounts compare in the same way in any unit that's small enough for both.
+pub proof fn compare_in_units(a: Amount, b: Amount, unit: Int) {
+  require unit <= a.exponent, unit <= b.exponent
+  claim a.equals(b) == (a.in_units(unit) == b.in_units(unit))
+  claim a.is_below(b) == (a.in_units(unit) < b.in_units(unit))
+
+  shared_unit = min(a.exponent, b.exponent)
+  factor = Int(10).power(shared_unit - unit)
+  power_of_sum(10, a.exponent - shared_unit, shared_unit - unit)
+  power_of_sum(10, b.exponent - shared_unit, shared_unit - unit)
+  prove a.in_units(unit) == a.in_units(b.exponent) * factor
+  prove b.in_units(unit) == b.in_units(a.exponent) * factor
+}
+
+pub proof fn equals_chain(a: Amount, b: Amount, c: Amount) {
+  require a.equals(b), b.equals(c)
+  claim a.equals(c)
+
+  unit = min(a.exponent, min(b.exponent, c.exponent))
+  compare_in_units(a, b, unit)
+  compare_in_units(b, c, unit)
+  compare_in_units(a, c, unit)
 }

@@ -1,7 +1,8 @@
 // Reads and prints decimal numbers exactly. No float is used, since 2.675 has to round as 2.675.
 part proofs/numbers
 
-import ./amounts { Amount, magnitude, nearest }
+import ./amounts { Amount, magnitude, nearest, same_in_units }
+import ./reading { are_digits, as_read, signed, spells }
 
 // The number `digits` × 10^`exponent`. `digits` has no zero at either end, and is empty for zero,
 // so numbers are equal however they were written.
@@ -10,15 +11,8 @@ pub type Number {
   pub readonly digits: Text,
   pub readonly exponent: Int,
 }
-  claim are_digits(@digits)
-
-spec fn are_digits(text: [u8]) -> Bool {
-  every byte in text { '0' <= byte <= '9' }
-}
-
-spec fn signed(is_negative: Bool, count: Int) -> Int {
-  if is_negative { -count } else { count }
-}
+  claim are_digits(@digits) and @digits.bytes.first() != '0' and @digits.bytes.last() != '0'
+  claim if @digits.is_empty() { not @is_negative and @exponent == 0 }
 
 pub spec fn Number.amount(self) -> Amount {
   Amount { count: signed(@is_negative, value_of_digits(@digits, 10)), exponent: @exponent }
@@ -26,8 +20,11 @@ pub spec fn Number.amount(self) -> Amount {
 
 fn Number.new(is_negative: Bool, digits: Str, exponent: Int) -> Number {
   proved require are_digits(digits)
+  claim result.amount()
+    .equals(Amount { count: signed(is_negative, value_of_digits(digits, 10)), exponent })
 
   significant = digits.trim_chars("0")
+  proof trimmed_value(digits)
   if significant.is_empty() {
     return Number { is_negative: false, digits: "", exponent: 0 }
   }
@@ -38,6 +35,9 @@ fn Number.new(is_negative: Bool, digits: Str, exponent: Int) -> Number {
 
 // Returns `units` × 10^`exponent`.
 pub fn Number.of_units(units: Int, exponent: Int) -> Number {
+  claim result.amount().equals(Amount { count: units, exponent })
+
+  proof decimal_back(magnitude(units))
   Number(units < 0, "{units}".trim_prefix("-"), exponent)
 }
 
@@ -111,11 +111,47 @@ pub fn add_zeros(count: Int, zeros: Int) -> Int? {
 
 // Prints every digit, with commas between the thousands and at least `min_places` decimal places.
 pub fn Number.with_places(self, min_places: Int) -> Text {
+  claim spells(result, @amount())
+
   places = max(max(min_places, -@exponent), 0)
-  digits = (@digits + "0".repeat(@exponent + places)).pad_start(places + 1, '0')
+  digits = padded(@digits, @exponent + places, places + 1)
   point = digits.size - places
-  whole = "{@sign()}{digits[..point]}".with_commas()
-  if places == 0 { whole } else { "{whole}.{digits[point..]}" }
+  prove digits.bytes[..point] + digits.bytes[point..] == digits
+  proof same_in_units(@amount(), -places)
+  numeral(@is_negative, digits[..point], digits[point..])
+}
+
+// Adds `zeros` zeros at the end, and then enough at the start to make `width` digits.
+fn padded(digits: Str, zeros: Int, width: Int) -> Text {
+  proved require are_digits(digits), zeros >= 0
+  claim are_digits(result) and result.size == max(digits.size + zeros, width)
+  claim value_of_digits(result, 10) == value_of_digits(digits, 10) * Int(10).power(zeros)
+  claim if result.size > width and digits.size > 0 { result[0] == digits[0] }
+
+  longer = digits + "0".repeat(zeros)
+  prove longer == digits.bytes + repeated_byte('0', zeros)
+  prove are_digits(longer)
+  proof digits_are_chars(longer)
+  proof zeros_around(repeated_byte('0', width - longer.size), digits, repeated_byte('0', zeros))
+  longer.pad_start(width, '0')
+}
+
+fn numeral(is_negative: Bool, whole: Str, fraction: Str) -> Text {
+  proved require are_digits(whole), are_digits(fraction)
+  proved require whole.size == 1 or whole.size > 1 and whole[0] != '0'
+  claim not result.has(' ')
+  claim as_read(result) is some(seen)
+    and seen.count == signed(is_negative, value_of_digits(whole.bytes + fraction.bytes, 10))
+    and seen.exponent == -fraction.size
+
+  sign = if is_negative { "-" } else { "" }
+  grouped = whole.with_commas()
+  proof one_decimal(whole)
+  proof decimal_without_commas(value_of_digits(whole, 10))
+  prove grouped == decimal_with_commas(value_of_digits(whole, 10))
+  text = if fraction.is_empty() { "{sign}{grouped}" } else { "{sign}{grouped}.{fraction}" }
+  proof reads_in_parts(text, is_negative, grouped, fraction)
+  text
 }
 
 // Writes the number for another program to read, as in -118743e-2.

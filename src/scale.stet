@@ -1,7 +1,8 @@
 // Rounds values to the figures that are printed. scale.py answers the port, with `decimal`.
 // Each of its answers is checked against the number's own digits.
-import ./amounts { Amount, magnitude, same_in_units }
+import ./amounts { Amount, equals_chain, magnitude, same_in_units }
 import ./numbers { Number, add_zeros }
+import ./reading { as_read, spells }
 
 // The step that figures are rounded to, such as 0.1, 1 or 100.
 pub type Precision = Number
@@ -153,4 +154,20 @@ fn Scale.is_right_count(self, answer: Int?, number: Number, step: Int) -> Bool {
 
 pub fn Scale.number(self, units: Int) -> Number { Number.of_units(units, @unit) }
 
-pub fn Scale.figure_text(self, figure: Int) -> Text { @number(figure).with_places(-@step) }
+pub fn Scale.figure_text(self, figure: Int) -> Text {
+  claim spells(result, @amount(figure))
+
+  @text(figure, -@step)
+}
+
+pub fn Scale.text(self, units: Int, min_places: Int = 0) -> Text {
+  claim spells(result, @amount(units))
+
+  number = @number(units)
+  text = number.with_places(min_places)
+  prove spells(text, @amount(units)) by {
+    if as_read(text) is some(seen) { equals_chain(seen, number.amount(), @amount(units)) }
+  }
+
+  text
+}

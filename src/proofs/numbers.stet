@@ -51,3 +51,65 @@ proof fn first_dropped_decides(digits: [u8], dropped: Int) {
     )
   }
 }
+
+spec fn are_zeros(digits: [u8]) -> Bool {
+  every digit in digits { digit == '0' }
+}
+
+proof fn zeros_are_nothing(zeros: [u8]) {
+  require are_zeros(zeros)
+  claim value_of_digits(zeros, 10) == 0
+}
+
+proof fn zeros_around(leading: [u8], digits: [u8], trailing: [u8]) {
+  require are_zeros(leading), are_zeros(trailing)
+  claim value_of_digits(leading + (digits + trailing), 10)
+    == value_of_digits(digits, 10) * Int(10).power(trailing.size)
+
+  zeros_are_nothing(leading)
+  zeros_are_nothing(trailing)
+  digits_join(leading, digits + trailing)
+  digits_join(digits, trailing)
+}
+
+proof fn trimmed_value(digits: [u8]) {
+  spec kept = digits.trim_chars("0")
+  spec start = digits.skip(0, "0")
+  claim start + kept.size <= digits.size
+  claim value_of_digits(digits, 10)
+    == value_of_digits(kept, 10) * Int(10).power(digits.size - start - kept.size)
+
+  prove start + kept.size <= digits.size and kept == digits[start..start + kept.size]
+  prove digits == digits[..start] + (kept + digits[start + kept.size..])
+  zeros_around(digits[..start], kept, digits[start + kept.size..])
+}
+
+proof fn reads_in_parts(text: [u8], is_negative: Bool, grouped: [u8], fraction: [u8]) {
+  spec whole = grouped.filter(byte => byte != ',')
+
+  require whole.size > 0,
+    are_digits(fraction),
+    every byte in grouped { '0' <= byte <= '9' or byte == ',' }
+  require text
+    == repeated_byte('-', Int(is_negative))
+      + grouped
+      + repeated_byte('.', Int(fraction.size > 0))
+      + fraction
+
+  claim not text.has(' ')
+  claim as_read(text) is some(seen)
+    and seen.count == signed(is_negative, value_of_digits(whole + fraction, 10))
+    and seen.exponent == -fraction.size
+
+  point = Int(is_negative) + grouped.size
+  prove (text.first() == '-') == is_negative
+  prove (text.find('.') else text.size) == point
+  prove text[Int(is_negative)..point] == grouped
+  prove text[min(point + 1, text.size)..] == fraction
+  prove are_digits(whole + fraction)
+}
+
+proof fn digits_are_chars(digits: [u8]) {
+  require are_digits(digits)
+  claim digits.char_count() == digits.size
+}

@@ -1,0 +1,29 @@
+// What a reader takes printed text to mean, for claims. It shares no code with the printing.
+import ./amounts { Amount }
+
+pub spec fn are_digits(text: [u8]) -> Bool {
+  every byte in text { '0' <= byte <= '9' }
+}
+
+pub spec fn signed(is_negative: Bool, count: Int) -> Int {
+  if is_negative { -count } else { count }
+}
+
+// Reads a number such as -1,187.43. It skips commas before the point, wherever they are.
+pub spec fn as_read(text: [u8]) -> Amount? {
+  opaque
+  is_negative = text.first() == '-'
+  point = text.find('.') else text.size
+  whole = text[Int(is_negative)..point].filter(byte => byte != ',')
+  fraction = text[min(point + 1, text.size)..]
+  if whole.size == 0 or not are_digits(whole + fraction) { return none }
+  Amount {
+    count: signed(is_negative, value_of_digits(whole + fraction, 10)),
+    exponent: -fraction.size,
+  }
+}
+
+// The text is one word, which reads as exactly this amount.
+pub spec fn spells(text: [u8], amount: Amount) -> Bool {
+  not text.has(' ') and as_read(text) is some(seen) and seen.equals(amount)
+}
