@@ -62,3 +62,14 @@ pub proof fn equals_chain(a: Amount, b: Amount, c: Amount) {
   compare_in_units(b, c, unit)
   compare_in_units(a, c, unit)
 }
+
+pub proof fn equals_keep_order(a: Amount, same_as_a: Amount, b: Amount, same_as_b: Amount) {
+  require a.equals(same_as_a), b.equals(same_as_b)
+  claim a.is_below(b) == same_as_a.is_below(same_as_b)
+
+  unit = min(min(a.exponent, same_as_a.exponent), min(b.exponent, same_as_b.exponent))
+  compare_in_units(a, same_as_a, unit)
+  compare_in_units(b, same_as_b, unit)
+  compare_in_units(a, b, unit)
+  compare_in_units(same_as_a, same_as_b, unit)
+}

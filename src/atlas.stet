@@ -1,6 +1,7 @@
 // Joins the regions to their figures and to the legends on offer.
 import ./groupings { Obstacle, is_impossible }
-import ./legend { Band, BandCount, Brief }
+import ./labels { label }
+import ./legend { BandCount, Brief }
 import ./numbers { Number }
 import ./offer { Offer }
 import ./regions { Region }
@@ -81,18 +82,6 @@ fn explain(obstacle: Obstacle, scale: Scale) -> Text {
     :too_few_figures(distinct) => "the printed figures can fill only {distinct.with_noun("band")}, since equal ones share a band"
   }
 }
-
-// Each label says which side its boundaries are on, so no figure can seem to fit two.
-pub fn label(band: Band, scale: Scale) -> Text {
-  match (band.from, band.below) {
-    (none, none) => "Any value"
-    (none, some(below)) => "Under {scale.number(below)}"
-    (some(from), some(below)) => "{scale.number(from)} to under {scale.number(below)}"
-    (some(from), none) => "{scale.number(from)} or more"
-  }
-}
-
-pub const missing_label = "No data"
 
 // Returns the region's printed figure, which is empty if its value is missing.
 pub fn Atlas.figure_text(self, region: Int) -> Text {

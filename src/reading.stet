@@ -27,3 +27,24 @@ pub spec fn as_read(text: [u8]) -> Amount? {
 pub spec fn spells(text: [u8], amount: Amount) -> Bool {
   not text.has(' ') and as_read(text) is some(seen) and seen.equals(amount)
 }
+
+pub spec data Bounds { from: Amount?, below: Amount? }
+
+pub spec fn bounds_in(label: [u8]) -> Bounds? {
+  opaque
+  match label.parts(' ') {
+    ["Any", "value"] => Bounds { from: none, below: none }
+    ["Under", below] => Bounds { from: none, below: try as_read(below) }
+    [from, "to", "under", below] => Bounds { from: try as_read(from), below: try as_read(below) }
+    [from, "or", "more"] => Bounds { from: try as_read(from), below: none }
+    else => none
+  }
+}
+
+// A reader would say that this figure belongs under this label.
+pub spec fn belongs_under(figure: [u8], label: [u8]) -> Bool {
+  as_read(figure) is some(seen)
+    and bounds_in(label) is some(bounds)
+    and not (bounds.from is some(from) and seen.is_below(from))
+    and not (bounds.below is some(below) and not seen.is_below(below))
+}

@@ -1,7 +1,8 @@
 // Words the legends on offer for an editor to compare, and as a table for a mapping tool.
 import csv
 import unicode
-import ./atlas { Atlas, label, missing_label }
+import ./atlas { Atlas }
+import ./labels { label, missing_label }
 import ./offer { Choice }
 
 pub fn comparison(map: Atlas) -> Text {

@@ -1,0 +1,61 @@
+// Words a band's label.
+part proofs/labels
+
+import ./amounts { Amount, equals_keep_order }
+import ./legend { Band, admits }
+import ./reading { as_read, belongs_under, bounds_in, spells }
+import ./scale { Scale }
+
+pub const missing_label = "No data"
+
+// Each label says which side its boundaries are on, so no figure can seem to fit two.
+pub fn label(band: Band, scale: Scale) -> Text {
+  claim is_label_of(result, band, scale)
+
+  from = band.from.map(boundary => scale.text(boundary))
+  below = band.below.map(boundary => scale.text(boundary))
+  proof words_of_labels(from else "", below else "")
+  match (from, below) {
+    (none, none) => "Any value"
+    (none, some(high)) => "Under {high}"
+    (some(low), some(high)) => "{low} to under {high}"
+    (some(low), none) => "{low} or more"
+  }
+}
+
+// The text reads as this band's bounds.
+pub spec fn is_label_of(text: [u8], band: Band, scale: Scale) -> Bool {
+  bounds_in(text) is some(bounds)
+    and is_bound(bounds.from, band.from, scale)
+    and is_bound(bounds.below, band.below, scale)
+}
+
+spec fn is_bound(seen: Amount?, boundary: Int?, scale: Scale) -> Bool {
+  match boundary {
+    some(units) => seen is some(amount) and amount.equals(scale.amount(units))
+    none => seen is none
+  }
+}
+
+// A reader who has only the printed figure and label puts the figure in the band just when the
+// program does.
+pub proof fn reader_agrees(
+  figure_text: [u8],
+  figure: Int,
+  label_text: [u8],
+  band: Band,
+  scale: Scale,
+) {
+  require spells(figure_text, scale.amount(figure)), is_label_of(label_text, band, scale)
+  claim belongs_under(figure_text, label_text) == admits(band, figure)
+
+  if as_read(figure_text) is some(seen) and bounds_in(label_text) is some(bounds) {
+    if bounds.from is some(from) and band.from is some(units) {
+      equals_keep_order(seen, scale.amount(figure), from, scale.amount(units))
+    }
+
+    if bounds.below is some(below) and band.below is some(units) {
+      equals_keep_order(seen, scale.amount(figure), below, scale.amount(units))
+    }
+  }
+}
