@@ -1,9 +1,11 @@
 // Joins the regions to their figures and to the legends on offer.
+import ./amounts { equals_chain }
 import ./groupings { Obstacle, is_impossible }
 import ./labels { label }
 import ./legend { BandCount, Brief }
 import ./numbers { Number }
 import ./offer { Offer }
+import ./reading { as_read, spells }
 import ./regions { Region }
 import ./scale { Precision, Scale }
 
@@ -85,7 +87,29 @@ fn explain(obstacle: Obstacle, scale: Scale) -> Text {
 
 // Returns the region's printed figure, which is empty if its value is missing.
 pub fn Atlas.figure_text(self, region: Int) -> Text {
-  if @offer.brief.figures[region] is some(figure) { @scale.figure_text(figure) } else { "" }
+  require 0 <= region < @regions.size
+  claim @is_figure_text(result, region)
+
+  figure = @offer.brief.figures[region] else return ""
+  text = @scale.figure_text(figure)
+  prove @is_figure_text(text, region) by {
+    if as_read(text) is some(seen) and @regions[region].value is some(value) {
+      prove @regions.map(each => each.value)[region] == value
+      equals_chain(seen, @scale.amount(figure), value.amount().rounded(@scale.step))
+    }
+  }
+
+  text
+}
+
+// The text reads as the region's own value, rounded, which is the figure that decided its bands.
+pub spec fn Atlas.is_figure_text(self, text: [u8], region: Int) -> Bool {
+  require 0 <= region < @regions.size
+
+  value = @regions[region].value else return text == ""
+  spells(text, value.amount().rounded(@scale.step))
+    and @offer.brief.figures[region] is some(figure)
+    and spells(text, @scale.amount(figure))
 }
 
 // A required boundary usually means something, such as "above average". This returns those that

@@ -1,4 +1,4 @@
-// Words a band's label.
+// Words the names of legends and bands.
 part proofs/labels
 
 import ./amounts { Amount, equals_keep_order }
@@ -7,6 +7,13 @@ import ./reading { as_read, belongs_under, bounds_in, spells }
 import ./scale { Scale }
 
 pub const missing_label = "No data"
+
+pub fn letter(choice: Int) -> Text { "{Char(u8('A' + choice))}" }
+
+// Bands are numbered from 1, lowest first.
+pub fn band_number(band: Int?) -> Text {
+  if band is some(at) { "{at + 1}" } else { "" }
+}
 
 // Each label says which side its boundaries are on, so no figure can seem to fit two.
 pub fn label(band: Band, scale: Scale) -> Text {

@@ -4,6 +4,7 @@ import io
 import system
 import ./atlas { Atlas }
 import ./legend { BandCount }
+import ./map_table
 import ./numbers { Number }
 import ./offer
 import ./regions
@@ -69,7 +70,7 @@ fn run(options: Options) {
     }
   }
 
-  output = if options.csv { report.region_table(map) } else { report.comparison(map) }
+  output = if options.csv { map_table.region_table(map) } else { report.comparison(map) }
   io.with_stdout(print => print(output)) catch e {
     fail failure(:internal, "the output is incomplete: {e}")
   }

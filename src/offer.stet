@@ -56,12 +56,16 @@ pub fn Offer.new(brief: Brief) -> Offer {
   Offer { brief, choices }
 }
 
-// Returns true if the region's color depends on which legend is chosen.
-pub fn Offer.is_contested(self, region: Int) -> Bool {
-  require 0 <= region < @brief.figures.size
-  claim result == any a in @choices {
+// Two of the legends give the region different colors.
+pub spec fn Offer.depends_on_choice(self, region: Int) -> Bool {
+  0 <= region < @brief.figures.size and any a in @choices {
     any b in @choices { a.legend.band_of[region] != b.legend.band_of[region] }
   }
+}
+
+pub fn Offer.is_contested(self, region: Int) -> Bool {
+  require 0 <= region < @brief.figures.size
+  claim result == @depends_on_choice(region)
 
   first = @choices[0].legend.band_of[region]
   @choices.any(choice => choice.legend.band_of[region] != first)

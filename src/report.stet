@@ -1,8 +1,7 @@
-// Words the legends on offer for an editor to compare, and as a table for a mapping tool.
-import csv
+// Words the legends on offer for an editor to compare.
 import unicode
 import ./atlas { Atlas }
-import ./labels { label, missing_label }
+import ./labels { band_number, label, letter, missing_label }
 import ./offer { Choice }
 
 pub fn comparison(map: Atlas) -> Text {
@@ -11,13 +10,6 @@ pub fn comparison(map: Atlas) -> Text {
   sections.push(contested_section(map))
   if rounding_section(map) is some(section) { sections.push(section) }
   sections.join("\n")
-}
-
-fn letter(choice: Int) -> Text { "{Char(u8('A' + choice))}" }
-
-// Bands are numbered from 1, lowest first.
-fn band_number(band: Int?) -> Text {
-  if band is some(at) { "{at + 1}" } else { "" }
 }
 
 fn legend_section(map: Atlas, at: Int, choice: Choice) -> Text {
@@ -69,33 +61,4 @@ fn rounding_section(map: Atlas) -> Text? {
   if rows.size == 1 { return none }
   heading = "Rounding takes these across a required boundary. Their bands follow their figures:"
   "{heading}\n{unicode.format_table(rows, [:left, :right, :right, :right])}"
-}
-
-// Returns CSV with a row for each region. Names are unaltered, since they're joined to a map's.
-pub fn region_table(map: Atlas) -> Text {
-  var out = csv.Writer.for_programs(',', line_ending: :lf)
-  out.write_cell("region")
-  out.write_cell("figure")
-  for at in 0..map.offer.choices.size {
-    out.write_cell("band_{letter(at)}")
-    out.write_cell("label_{letter(at)}")
-  }
-
-  out.write_cell("depends_on_choice")
-  out.end_row()
-
-  for at, region in map.regions {
-    out.write_cell(region.name)
-    out.write_cell(map.figure_text(at))
-    for choice in map.offer.choices {
-      band = choice.legend.band_of[at]
-      out.write_cell(band_number(band))
-      out.write_cell(band.map(own => label(choice.legend.bands[own], map.scale)) else missing_label)
-    }
-
-    out.write_cell(if map.offer.is_contested(at) { "yes" } else { "no" })
-    out.end_row()
-  }
-
-  out.take_text()
 }
