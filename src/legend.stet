@@ -126,4 +126,13 @@ pub fn bands_between(boundaries: [Int]) -> List<Band> {
 }
 
 // Returns how many regions a band has.
-pub fn Legend.size_of(self, band: Int) -> Int { @band_of.count(each => each == band) }
+pub fn Legend.size_of(self, band: Int) -> Int {
+  require 0 <= band < @bands.size
+  claim result == @brief.count_in(@bands[band]) and result > 0
+
+  @band_of.count(each => each == band)
+}
+
+pub spec fn Brief.count_in(self, band: Band) -> Int {
+  @figures.count(figure => figure is some(known) and admits(band, known))
+}

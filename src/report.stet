@@ -1,8 +1,10 @@
 // Words the legends on offer for an editor to compare.
 import unicode
 import ./atlas { Atlas }
-import ./labels { band_number, label, letter, missing_label }
+import ./labels { band_number, is_label_of, label, letter, missing_label }
+import ./legend { Band, Legend, admits }
 import ./offer { Choice }
+import ./scale { Scale }
 
 pub fn comparison(map: Atlas) -> Text {
   var sections = List<Text>()
@@ -13,40 +15,89 @@ pub fn comparison(map: Atlas) -> Text {
 }
 
 fn legend_section(map: Atlas, at: Int, choice: Choice) -> Text {
-  var rows: List<List<Text>> = [["Band", "Label", "Regions"]]
-  for position, band in choice.legend.bands {
-    size = choice.legend.size_of(position)
-    rows.push([band_number(position), label(band, map.scale), size.with_commas()])
-  }
-
-  missing = choice.legend.band_of.count(band => band is none)
-  if missing > 0 { rows.push(["", missing_label, missing.with_commas()]) }
-
+  rows = [["Band", "Label", "Regions"]] + legend_rows(choice.legend, map.scale)
   styles = choice.styles.map(style => style.name).join(", ")
   kind = if styles.is_empty() { "runner-up" } else { styles[..] }
   heading = "Legend {letter(at)} ({kind}): fit {choice.fit / 10}.{choice.fit % 10}%"
   "{heading}\n{unicode.format_table(rows, [:right, :left, :right])}"
 }
 
+fn legend_rows(legend: Legend, scale: Scale) -> List<List<Text>> {
+  // There's a row for each band, in order, and then one that counts the missing values, if any.
+  spec unknown = legend.brief.figures.count(figure => figure is none)
+  claim result.size == legend.bands.size + Int(unknown > 0)
+  claim every at in 0..legend.bands.size { is_band_row(result[at], legend, at, scale) }
+  claim if unknown > 0 {
+    result[legend.bands.size] is ["", "No data", count] and count == decimal_with_commas(unknown)
+  }
+
+  var rows = List.filled_by(legend.bands.size, at => band_row(legend, at, scale))
+  missing = legend.brief.figures.count(figure => figure is none)
+  if missing > 0 { rows.push(["", missing_label, missing.with_commas()]) }
+  rows
+}
+
+fn band_row(legend: Legend, at: Int, scale: Scale) -> List<Text> {
+  require 0 <= at < legend.bands.size
+  claim is_band_row(result, legend, at, scale)
+
+  [band_number(at), label(legend.bands[at], scale), legend.size_of(at).with_commas()]
+}
+
+// The row has the band's number, its label, and how many figures fit that label, which isn't zero.
+spec fn is_band_row(row: [Text], legend: Legend, at: Int, scale: Scale) -> Bool {
+  band = legend.bands.get(at) else return false
+  size = legend.brief.count_in(band)
+  row is [number, wording, count]
+    and number == signed_decimal(at + 1)
+    and is_label_of(wording, band, scale)
+    and count == decimal_with_commas(size)
+    and size > 0
+}
+
+const no_other_way = "There's no other way to group these figures.\n"
+
 fn contested_section(map: Atlas) -> Text {
+  claim every other: Legend {
+    if result == no_other_way and other.brief == map.offer.brief {
+      other.band_of == map.offer.choices[0].legend.band_of
+    }
+  }
+
   choices = map.offer.choices
-  if choices.size == 1 { return "There's no other way to group these figures.\n" }
+  if choices.size == 1 { return no_other_way }
 
-  contested = List
-    .filled_by(map.regions.size, region => region)
-    .filter(region => map.offer.is_contested(region))
-    .sorted_by(region => map.offer.brief.figures[region] else panic("it has a band"))
-
+  contested = contested_regions(map)
   var rows: List<List<Text>> = [
     ["Region", "Figure"] + List.filled_by(choices.size, at => letter(at)),
   ]
-  for region in contested {
-    bands = choices.map(choice => band_number(choice.legend.band_of[region]))
-    rows.push([map.regions[region].name, map.figure_text(region)] + bands)
-  }
+  for region in contested { rows.push(contested_row(map, region)) }
 
   heading = "The choice of legend changes the band of {contested.size.with_noun("region")}:"
   "{heading}\n{unicode.format_table(rows, [:left, :right])}"
+}
+
+// Returns the regions whose color depends on the choice, lowest figure first.
+fn contested_regions(map: Atlas) -> List<Int> {
+  claim every region: Int { result.has(region) == map.offer.depends_on_choice(region) }
+  claim result.all_distinct(region => region)
+
+  List
+    .filled_by(map.regions.size, region => region)
+    .filter(region => map.offer.is_contested(region))
+    .sorted_by(region => map.offer.brief.figures[region] else panic("it has a band"))
+}
+
+fn contested_row(map: Atlas, region: Int) -> List<Text> {
+  require 0 <= region < map.regions.size
+  claim result.size == 2 + map.offer.choices.size
+  claim result[0] == map.regions[region].name and map.is_figure_text(result[1], region)
+  claim every at, choice in map.offer.choices {
+    if choice.legend.band_of[region] is some(band) { result[2 + at] == signed_decimal(band + 1) }
+  }
+
+  bands = map.offer.choices.map(choice => band_number(choice.legend.band_of[region]))
+  [map.regions[region].name, map.figure_text(region)] + bands
 }
 
 fn rounding_section(map: Atlas) -> Text? {
