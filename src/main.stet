@@ -59,6 +59,31 @@ fn read_regions(options: Options) -> List<regions.Region> {
 }
 
 fn run(options: Options) {
+  // The atlas is made from just what the editor gave.
+  claim before Atlas.new(places, precision, bands, required) {
+    precision == options.precision
+      and bands == options.bands
+      and required == options.required
+      and any read_regions(_) returned found { found == places }
+  }
+
+  // What's printed is that atlas, and nothing is printed without one.
+  claim if succeeds {
+    any Atlas.new(_, _, _, _) returned map {
+      io.printed() is some(output)
+        and if options.csv {
+          map_table.is_region_table(output, map)
+        } else {
+          output == report.comparison(map)
+        }
+    }
+  }
+
+  claim if not Atlas.new returned _ { io.printed() == "" }
+
+  // Exit code 1 means that no legend exists, and never that Python went wrong.
+  claim if fails Failure { trouble: :impossible, .. } { Atlas.new failed atlas.Impossible(_) }
+
   places = read_regions(options)
   map = Atlas(places, options.precision, options.bands, options.required) catch e {
     fail match e {
