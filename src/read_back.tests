@@ -1,0 +1,224 @@
+// Runs the command on drawn requests. Only the boundaries are taken from what it prints. The rest
+// of both outputs is worked out again from them, with none of the program's code.
+import csv
+import random
+import server/scenarios { CommandResult, run_command }
+import ./main
+
+// Its numbers are in thousandths.
+data Request { step: Int, band_count: Int, required: List<Int>, values: List<Int?> }
+
+type Thousandths = Decimal(3)
+type Rows = List<List<Text>>
+
+// Numbers crowd together, and are often zero, on a step or halfway between two.
+fn draw_number(edit rng: random.Rng, step: Int) -> Int {
+  match rng.below(8) {
+    0 => 0
+    1..=3 => (rng.below(25) - 12) * step / 2
+    else => rng.below(12 * step) - 6 * step
+  }
+}
+
+fn draw_request(edit rng: random.Rng) -> Request {
+  step = 10.pow(rng.below(7))
+  var required = List<Int>(), values = List<Int?>()
+  for _ in 0..rng.below(4) { required.push(draw_number(edit rng, step)) }
+  band_count = max(required.size + rng.below(5), 1)
+  if rng.below(4) == 0 and required.first() is some(again) { required.push(again) }
+
+  if rng.below(3) > 0 { values.append([-900 * step, 1200 * step]) }
+  for _ in 0..rng.below(20) {
+    values.push(if rng.below(5) == 0 { none } else { draw_number(edit rng, step) })
+  }
+
+  rng.shuffle(edit values)
+  Request { step, band_count, required, values }
+}
+
+fn written(number: Int) -> Text {
+  Thousandths.units(number).text().without_trailing_zeros().with_commas()
+}
+
+fn Request.input(self) -> Text {
+  var input = "region,value\n"
+  for at, value in @values {
+    spellings: List<Text> = match value {
+      some(known) => ["{Thousandths.units(known)}", "\"{written(known)}\"", " {known}E-3 "]
+      none => ["", "NA", " n/a "]
+    }
+
+    input.add("r{at},{spellings[at % 3]}\n")
+  }
+
+  input
+}
+
+fn Request.arguments(self) -> Text {
+  boundaries = @required.map(boundary => " -r {Thousandths.units(boundary)}").join("")
+  "- -p {written(@step)} -b {@band_count}{boundaries}"
+}
+
+fn Request.figure(self, value: Int) -> Int {
+  value.sign() * ((value.abs() + @step / 2) / @step) * @step
+}
+
+fn Request.figures(self) -> List<Int> {
+  @values.filter_map(value => value.map(known => @figure(known)))
+}
+
+fn Request.figure_text(self, value: Int) -> Text {
+  text = Thousandths.units(@figure(value)).text().with_commas()
+  text[..text.size - min("{@step}".size - 1, 3)].trim_suffix(".")
+}
+
+// Counts the groupings, by choosing for each gap between figures whether it has a boundary.
+fn Request.ways(self) -> Int {
+  figures = Set.of(@figures()).keys().sorted()
+  var unplaced = Set.of(@required).keys()
+  var by_boundaries = List.filled_by(@band_count, count => Int(count == 0 and figures.size > 0))
+  for at in 1..figures.size {
+    forced = unplaced.find_where(boundary => figures[at - 1] < boundary <= figures[at])
+    if forced is some(position) { _ = unplaced.remove(position) }
+    by_boundaries = List.filled_by(@band_count, count => {
+      with_one = by_boundaries.get(count - 1) else 0
+      if forced is none { with_one + by_boundaries[count] } else { with_one }
+    })
+  }
+
+  if unplaced.is_empty() { by_boundaries[@band_count - 1] } else { 0 }
+}
+
+// Bands are numbered from 1.
+fn band(boundaries: [Int], figure: Int) -> Int {
+  1 + boundaries.count(boundary => boundary <= figure)
+}
+
+fn label(boundaries: [Int], number: Int) -> Text {
+  if boundaries.is_empty() { return "Any value" }
+  if number == 1 { return "Under {written(boundaries[0])}" }
+  low = written(boundaries[number - 2])
+  if number > boundaries.size {
+    "{low} or more"
+  } else {
+    "{low} to under {written(boundaries[number - 1])}"
+  }
+}
+
+fn Request.legend_rows(self, boundaries: [Int]) -> Rows {
+  var rows: Rows = [["Band", "Label", "Regions"]]
+  for number in 1..=@band_count {
+    size = @figures().count(figure => band(boundaries, figure) == number)
+    rows.push(["{number}", label(boundaries, number), "{size}"])
+  }
+
+  if @values.has(none) {
+    rows.push(["No data", "{@values.count(value => value is none)}"])
+  }
+
+  rows
+}
+
+fn Request.contested_rows(self, legends: [List<Int>]) -> Rows {
+  var rows: Rows = [["Region", "Figure"] + letters[..legends.size]]
+  for figure in Set.of(@figures()).keys().sorted() {
+    bands = legends.map(boundaries => "{band(boundaries, figure)}")
+    for at, value in @values {
+      if value is some(known) and @figure(known) == figure and Set.of(bands).size > 1 {
+        rows.push(["r{at}", @figure_text(known)] + bands)
+      }
+    }
+  }
+
+  rows
+}
+
+fn Request.rounding_rows(self) -> Rows {
+  var rows: Rows = [["Region", "Value", "Figure", "Boundary"]]
+  for at, value in @values {
+    known = value else continue
+    for boundary in Set.of(@required).keys().sorted() {
+      if (known < boundary) != (@figure(known) < boundary) {
+        rows.push(["r{at}", written(known), @figure_text(known), written(boundary)])
+      }
+    }
+  }
+
+  rows
+}
+
+fn Request.csv_rows(self, legends: [List<Int>]) -> Rows {
+  columns = letters[..legends.size].flat_map(letter => ["band_{letter}", "label_{letter}"])
+  var rows: Rows = [["region", "figure"] + columns + ["depends_on_choice"]]
+  for at, value in @values {
+    if value is some(known) {
+      bands = legends.map(boundaries => band(boundaries, @figure(known)))
+      var row: List<Text> = ["r{at}", @figure_text(known)]
+      for choice, number in bands { row.append(["{number}", label(legends[choice], number)]) }
+      rows.push(row + [if Set.of(bands).size > 1 { "yes" } else { "no" }])
+    } else {
+      rows.push(["r{at}", ""] + legends.flat_map(_ => ["", "No data"]) + ["no"])
+    }
+  }
+
+  rows
+}
+
+const letters: List<Text> = ["A", "B", "C"]
+
+// Splits the table below a section's title, whose columns are at least two spaces apart.
+fn cells(section: Str) -> Rows {
+  section.lines()[1..].map(
+    line => line.split_text("  ").filter(cell => not cell.is_blank()).map(cell => "{cell.trim()}")
+  )
+}
+
+// Each label but the first starts with a boundary.
+fn boundaries_in(section: Str, band_count: Int) -> List<Int> {
+  cells(section)[2..band_count + 1].map(row => {
+    number = Thousandths.read(row[1].cut(' ').0.replace(",", "")) else panic("it's a number")
+    number.units
+  })
+}
+
+fn check_outputs(request: Request) {
+  comparison = run_command(request.arguments(), input: request.input())
+  for_map = run_command("{request.arguments()} --csv", input: request.input())
+  if request.ways() == 0 {
+    expect comparison is CommandResult { exit_code: 1, stdout: "", .. } and for_map == comparison
+    return
+  }
+
+  expect comparison.exit_code == 0 and for_map.exit_code == 0
+  sections = comparison.stdout.split_text("\n\n").list()
+  offered = min(request.ways(), 3)
+  legends = sections[..offered].map(section => boundaries_in(section, request.band_count))
+  for at, boundaries in legends {
+    expect sections[at].starts_with("Legend {letters[at]} (")
+    expect cells(sections[at]) == request.legend_rows(boundaries)
+    expect cells(sections[at]).all(row => row.last() != "0")
+    expect boundaries.is_sorted() and request.required.all(boundary => boundaries.has(boundary))
+  }
+
+  groupings = legends.map(boundaries => request.figures().map(figure => band(boundaries, figure)))
+  expect Set.of(groupings).size == offered
+  if offered == 1 {
+    expect sections[1].trim() == "There's no other way to group these figures."
+  } else {
+    contested = request.contested_rows(legends)
+    expect sections[offered].contains(" of {(contested.size - 1).with_noun("region")}:\n")
+    expect cells(sections[offered]) == contested
+  }
+
+  rounded_across: List<Rows> = [request.rounding_rows()]
+  expect sections[offered + 1..].map(section => cells(section))
+    == rounded_across.filter(rows => rows.size > 1)
+  expect csv.rows(for_map.stdout, ',') == request.csv_rows(legends)
+}
+
+test "every cell of the comparison and the CSV follows from the printed boundaries" (seed: u64)
+    with scenarios {
+  var rng = random.new(seed)
+  request = draw_request(edit rng)
+  scenarios.run(main.main, autostart: false, () => check_outputs(request))
+}
