@@ -206,6 +206,37 @@ test "bad input is refused" with scenarios {
   })
 }
 
+test "the options choose the columns and the marks for missing values" with scenarios {
+  input = "id,town,rent\n7,Ash,0\n8,Elm,-999.0\n9,Fir,..\n"
+  expected = """
+    region,figure,band_A,label_A,depends_on_choice
+    Ash,0,1,Any value,no
+    Elm,,,No data,no
+    Fir,,,No data,no
+    """
+  with_tool(() => {
+    options = "--name town --value rent --missing -999 --missing .. --csv"
+    expect run_command("- -p 1 -b 1 {options}", input: input)
+      == CommandResult { stdout: "{expected}\n" }
+  })
+}
+
+test "a file that's refused is told what to mend" with scenarios {
+  with_tool(() => {
+    expect run_command("- -p 1", input: "Ash,5\n") == refusal(
+      2,
+      "the first line has to be headings. If the values' heading is a number, give it with --value",
+    )
+    expect run_command("- -p 1", input: "a,b,c\n")
+      == refusal(2, "choose two columns with --name and --value. The file has: a, b, c")
+    expect run_command("rents.csv -p 1 --value pay")
+      == refusal(2, "there's no column named \"pay\". The file has: region, rent")
+    expect run_command("- -p 1", input: "a,b\n,1\n") == refusal(2, "line 2: the region has no name")
+    expect run_command("- -p 1", input: "a,b\nAsh,1\nAsh,2\n")
+      == refusal(2, "line 3: Ash is also on line 2")
+  })
+}
+
 test "bad options are refused" with scenarios {
   with_tool(() => {
     for options in ["", "-p 0", "-p 5", "-p -1", "-p 1 -b 0", "-p 1 -r average"] {

@@ -174,6 +174,10 @@ pub Number is FromText {
 
   // Reads a number such as 950, -0.5, 1,187.43 or 1.2e-05.
   fn read(text: Str) -> Number? {
+    // One that has no plus sign or exponent is read as a reader would.
+    claim if result is some(number) and as_read(text) is some(seen) { number.amount().equals(seen) }
+
+    proof plain_parts(text)
     lower = text.lower_ascii()
     (signed, exponent_text) = lower.cut('e')
     exponent = try Exponent.of(try (exponent_text else "0").to_int())

@@ -51,7 +51,7 @@ test "a wrong answer from Python is never offered" {
   expect Offer(brief(2, [15])) fails WrongAnswer {}
 
   Search.propose.answer_next(:ok([]))
-  expect Offer(brief(2)) fails WrongAnswer {}
+  expect Offer(brief(each(1, 2, 3))) fails WrongAnswer {}
 }
 
 test "legends that group the regions alike aren't offered" {

@@ -95,6 +95,17 @@ fn is_marked_missing(cell: Str, missing_marks: [Text]) -> Bool {
 
 // Returns none if the cell says that the value is missing.
 fn read_value(cell: Str, missing_marks: [Text], line: Int) -> Number? {
+  // A blank or a mark never becomes a number, and a number is missing only if the editor marked it.
+  claim if cell is "" | "NA" | "N/A" or missing_marks.any(mark => mark == cell) {
+    succeeds and result is none
+  }
+
+  claim if succeeds and result is some(value) { Number.read(cell) == value }
+  claim if Number.read(cell) is some(value)
+      and not missing_marks.any(mark => Number.read(mark) == value) {
+    succeeds and result == value
+  }
+
   if is_marked_missing(cell, missing_marks) { return none }
 
   number = Number.read(cell) else fail Problem.not_a_number(line, cell)

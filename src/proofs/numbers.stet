@@ -113,3 +113,31 @@ proof fn digits_are_chars(digits: [u8]) {
   require are_digits(digits)
   claim digits.char_count() == digits.size
 }
+
+proof fn plain_parts(text: [u8]) {
+  spec unsigned = text[Int(text.first() == '-')..]
+  spec whole = unsigned.cut('.').0
+  spec fraction = unsigned.cut('.').1 else []
+  claim if as_read(text) is some(seen) {
+    text.lower_ascii() == text
+      and not text.has('e')
+      and not text.has('+')
+      and seen.count
+        == signed(text.first() == '-', value_of_digits(whole.replace(",", "") + fraction, 10))
+      and seen.exponent == -fraction.size
+  }
+
+  if as_read(text) is none { return }
+  point = text.find('.') else text.size
+  prove whole == text[Int(text.first() == '-')..point]
+  prove fraction == text[min(point + 1, text.size)..]
+  prove are_digits(whole.filter(byte => byte != ',') + fraction)
+  prove are_digits(whole.filter(byte => byte != ',')) and are_digits(fraction)
+  prove every byte in whole { byte is '0'..='9' | ',' }
+  prove every byte in text { byte is '0'..='9' | ',' | '.' | '-' }
+  commas_removed(whole)
+}
+
+proof fn commas_removed(text: [u8]) {
+  claim text.replace(",", "") == text.filter(byte => byte != ',')
+}
