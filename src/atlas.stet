@@ -94,7 +94,6 @@ pub fn Atlas.figure_text(self, region: Int) -> Text {
   text = @scale.figure_text(figure)
   prove @is_figure_text(text, region) by {
     if as_read(text) is some(seen) and @regions[region].value is some(value) {
-      prove @regions.map(each => each.value)[region] == value
       equals_chain(seen, @scale.amount(figure), value.amount().rounded(@scale.step))
     }
   }

@@ -105,8 +105,6 @@ pub fn is_full_choice(brief: Brief, legends: [Legend]) -> Bool {
   }
 
   for at, legend in legends {
-    invariant all_differ(legends[..at])
-
     if legends[..at].any(earlier => earlier.band_of == legend.band_of) { return false }
   }
 

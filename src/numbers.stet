@@ -37,7 +37,6 @@ fn Number.new(is_negative: Bool, digits: Str, exponent: Int) -> Number {
 pub fn Number.of_units(units: Int, exponent: Int) -> Number {
   claim result.amount().equals(Amount { count: units, exponent })
 
-  proof decimal_back(magnitude(units))
   Number(units < 0, "{units}".trim_prefix("-"), exponent)
 }
 
@@ -116,8 +115,6 @@ pub fn Number.with_places(self, min_places: Int) -> Text {
   places = max(max(min_places, -@exponent), 0)
   digits = padded(@digits, @exponent + places, places + 1)
   point = digits.size - places
-  prove digits.bytes[..point] + digits.bytes[point..] == digits
-  proof same_in_units(@amount(), -places)
   numeral(@is_negative, digits[..point], digits[point..])
 }
 
@@ -129,8 +126,6 @@ fn padded(digits: Str, zeros: Int, width: Int) -> Text {
   claim if result.size > width and digits.size > 0 { result[0] == digits[0] }
 
   longer = digits + "0".repeat(zeros)
-  prove longer == digits.bytes + repeated_byte('0', zeros)
-  prove are_digits(longer)
   proof digits_are_chars(longer)
   proof zeros_around(repeated_byte('0', width - longer.size), digits, repeated_byte('0', zeros))
   longer.pad_start(width, '0')
@@ -146,9 +141,7 @@ fn numeral(is_negative: Bool, whole: Str, fraction: Str) -> Text {
 
   sign = if is_negative { "-" } else { "" }
   grouped = whole.with_commas()
-  proof one_decimal(whole)
   proof decimal_without_commas(value_of_digits(whole, 10))
-  prove grouped == decimal_with_commas(value_of_digits(whole, 10))
   text = if fraction.is_empty() { "{sign}{grouped}" } else { "{sign}{grouped}.{fraction}" }
   proof reads_in_parts(text, is_negative, grouped, fraction)
   text

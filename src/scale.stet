@@ -72,13 +72,13 @@ pub fn Scale.figures(self, values: [Number?]) -> List<Int?> {
   known = @count_units(values.filter_map(value => value), @step)
   var figures = List<Int?>(), next = 0
   for at, value in values {
-    invariant next == values[..at].filter_map(each => each).size
+    // The values so far have their figures, and each known one has used up one of Python's.
     invariant @are_figures_of(figures, values[..at])
+    invariant next == values[..at].filter_map(each => each).size
 
     if value is some(number) {
       proof keeps_its_turn(values, at)
       proof same_in_units(number.amount().rounded(@step), @unit)
-      prove known[next] == @units_in(number, @step)
       figures.push(known[next])
       next += 1
     } else {

@@ -21,9 +21,6 @@ proof fn cuts_rise(outline: Outline, boundaries: [Int]) {
   require keeps_rules(outline.brief, boundaries)
   claim every i in 0..boundaries.size {
     0 < cut(outline.figures, boundaries[i]) < outline.figures.size
-  } by {
-    band_has_figure(outline, boundaries, i)
-    band_has_figure(outline, boundaries, i + 1)
   }
 
   claim every j in 0..boundaries.size {
@@ -39,7 +36,6 @@ proof fn band_count_fits(outline: Outline, boundaries: [Int]) {
   require keeps_rules(outline.brief, boundaries)
   claim outline.required.size < outline.brief.band_count <= outline.figures.size
 
-  band_has_figure(outline, boundaries, 0)
   cuts_rise(outline, boundaries)
   pigeonhole(outline.required, boundary => boundary, boundaries)
   pigeonhole_in_range(
@@ -92,18 +88,10 @@ proof fn cuts_decide_grouping(outline: Outline, a: Legend, b: Legend) {
   require cuts(outline, a.boundaries) == cuts(outline, b.boundaries)
   claim a.band_of == b.band_of
 
-  prove every i in 0..a.boundaries.size {
-    cuts(outline, a.boundaries)[i] == cuts(outline, b.boundaries)[i]
-      and every figure in outline.figures {
-        (figure < a.boundaries[i]) == (figure < b.boundaries[i])
-      }
-  }
-
   prove every region, figure in outline.brief.figures {
     a.band_of[region] == b.band_of[region]
   } by {
     if figure is some(known) and a.band_of[region] is some(at) {
-      prove outline.figures.has(known)
       prove admits(a.bands[at], known)
       prove admits(b.bands[at], known)
     }
@@ -151,7 +139,6 @@ proof fn adds_just_one(all: [Int], subset: [Int]) {
   claim every number in all { subset.has(number) or number == added(all, subset) }
 
   if includes(subset, all) { pigeonhole(all, number => number, subset) }
-  prove all.has(added(all, subset)) and not subset.has(added(all, subset))
   pigeonhole(subset + [added(all, subset)], number => number, all)
 }
 

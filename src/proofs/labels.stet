@@ -7,11 +7,9 @@ proof fn words_of_labels(low: [u8], high: [u8]) {
   claim (low + " to under " + high).parts(' ') == [low, "to".bytes, "under".bytes, high]
   claim (low + " or more").parts(' ') == [low, "or".bytes, "more".bytes]
 
-  parts_join("Any", ' ', "value")
   parts_join("Under", ' ', high)
   parts_join("to", ' ', "under")
   parts_join(low, ' ', "to under")
-  parts_join(low + " to under", ' ', high)
   parts_join("or", ' ', "more")
   parts_join(low, ' ', "or more")
 }

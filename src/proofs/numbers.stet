@@ -12,16 +12,10 @@ proof fn digits_limit(digits: [u8]) {
   claim value_of_digits(digits, 10) < Int(10).power(digits.size)
 }
 
-proof fn rest_decides(whole: Int, rest: Int, step: Int) {
-  require whole >= 0, 0 <= rest < step
-  claim nearest(whole * step + rest, step) == whole + Int(2 * rest >= step)
-}
-
 proof fn half_starts_with_five(digits: [u8]) {
   require are_digits(digits), digits.size > 0
   claim (2 * value_of_digits(digits, 10) >= Int(10).power(digits.size)) == (digits[0] >= '5')
 
-  digits_join(digits[..1], digits[1..])
   digits_limit(digits[1..])
 }
 
@@ -37,18 +31,11 @@ proof fn first_dropped_decides(digits: [u8], dropped: Int) {
     }
 
   if kept < 0 {
-    digits_limit(digits)
     power_grows_with_exponent(10, digits.size, dropped - 1)
-    rest_decides(0, value_of_digits(digits, 10), Int(10).power(dropped))
   } else {
     digits_join(digits[..kept], digits[kept..])
     digits_limit(digits[kept..])
     half_starts_with_five(digits[kept..])
-    rest_decides(
-      value_of_digits(digits[..kept], 10),
-      value_of_digits(digits[kept..], 10),
-      Int(10).power(dropped),
-    )
   }
 }
 
@@ -67,9 +54,7 @@ proof fn zeros_around(leading: [u8], digits: [u8], trailing: [u8]) {
     == value_of_digits(digits, 10) * Int(10).power(trailing.size)
 
   zeros_are_nothing(leading)
-  zeros_are_nothing(trailing)
   digits_join(leading, digits + trailing)
-  digits_join(digits, trailing)
 }
 
 proof fn trimmed_value(digits: [u8]) {
@@ -79,8 +64,6 @@ proof fn trimmed_value(digits: [u8]) {
   claim value_of_digits(digits, 10)
     == value_of_digits(kept, 10) * Int(10).power(digits.size - start - kept.size)
 
-  prove start + kept.size <= digits.size and kept == digits[start..start + kept.size]
-  prove digits == digits[..start] + (kept + digits[start + kept.size..])
   zeros_around(digits[..start], kept, digits[start + kept.size..])
 }
 
@@ -102,11 +85,7 @@ proof fn reads_in_parts(text: [u8], is_negative: Bool, grouped: [u8], fraction: 
     and seen.exponent == -fraction.size
 
   point = Int(is_negative) + grouped.size
-  prove (text.first() == '-') == is_negative
   prove (text.find('.') else text.size) == point
-  prove text[Int(is_negative)..point] == grouped
-  prove text[min(point + 1, text.size)..] == fraction
-  prove are_digits(whole + fraction)
 }
 
 proof fn digits_are_chars(digits: [u8]) {
@@ -128,13 +107,6 @@ proof fn plain_parts(text: [u8]) {
   }
 
   if as_read(text) is none { return }
-  point = text.find('.') else text.size
-  prove whole == text[Int(text.first() == '-')..point]
-  prove fraction == text[min(point + 1, text.size)..]
-  prove are_digits(whole.filter(byte => byte != ',') + fraction)
-  prove are_digits(whole.filter(byte => byte != ',')) and are_digits(fraction)
-  prove every byte in whole { byte is '0'..='9' | ',' }
-  prove every byte in text { byte is '0'..='9' | ',' | '.' | '-' }
   commas_removed(whole)
 }
 
