@@ -2,6 +2,7 @@
 import cli
 import io
 import system
+import tasks
 import ./atlas { Atlas }
 import ./legend { BandCount }
 import ./map_table
@@ -103,8 +104,15 @@ fn run(options: Options) {
 
 fn main() -> u8 {
   options = cli.read<Options>("legends") catch e { return cli.report(e) }
-  run(options) catch e {
-    return io.report(e.trouble.exit_code, "legends: {system.unquoted_line(e.message)}")
+
+  // If Python raises an exception or its process dies, the call to it panics.
+  tasks.isolated(() => run(options)) catch e {
+    why = match e {
+      Failure(known) => known
+      tasks.StopReport(_) => failure(:internal, "the run broke down, so nothing is offered")
+    }
+
+    return io.report(why.trouble.exit_code, "legends: {system.unquoted_line(why.message)}")
   }
 
   0

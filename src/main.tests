@@ -1,6 +1,7 @@
 // These tests run the real main, and the real Python, on a simulated machine.
 import csv
 import random
+import sim
 import server/scenarios { CommandResult, run_command }
 import ./scale { Rounding }
 import ./search { Proposal, Search }
@@ -272,4 +273,22 @@ test "if the rounding is wrong, nothing is printed and the exit code is 3" with 
     expect run_command("rents.csv -p 1")
       == refusal(3, "the rounding was wrong, so nothing is offered")
   })
+}
+
+data CrashingSearch {}
+
+CrashingSearch is Search {
+  fn propose(self, _figures: [Int], _band_count: Int, _required: [Int]) -> Search.propose {
+    panic("Python's process ended")
+  }
+}
+
+test "if Python crashes, nothing is printed and the exit code is 3" with scenarios {
+  sim.allow_panics(1)
+  with Search = CrashingSearch {} {
+    with_tool(() => {
+      expect run_command("rents.csv -p 1")
+        == refusal(3, "the run broke down, so nothing is offered")
+    })
+  }
 }

@@ -1,7 +1,7 @@
 // Reads and prints decimal numbers exactly. No float is used, since 2.675 has to round as 2.675.
 part proofs/numbers
 
-import ./amounts { Amount, magnitude, nearest, same_in_units }
+import ./amounts { Amount, magnitude, nearest }
 import ./reading { are_digits, as_read, signed, spells }
 
 // The number `digits` × 10^`exponent`. `digits` has no zero at either end, and is empty for zero,
