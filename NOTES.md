@@ -9,6 +9,8 @@
   kept and printed exactly, and not rounded to the figures' precision.
 - **What if the rules can't all be kept,** as when a required boundary is above every figure? The
   command offers no legend and says why. It never drops a boundary or a band by itself.
+- **May zero be a mark for missing values?** It may, since some sources write 0 for no data. So
+  `--missing 0` shows every zero as missing, which is the one exception to rule 4.
 
 ## Rules that must always hold
 1. Every region with a known value is in exactly one band.

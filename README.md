@@ -45,7 +45,7 @@ legend. Color the regions by those bands, since an unrounded value may be across
 | `--missing MARK` | A cell that means no data, besides a blank, NA and N/A. Can be repeated. |
 
 The file can be `-` for standard input. The exit code is 1 if no legend can keep the rules, 2 for a
-bad option or file, and 3 if the search or the output failed.
+bad option or file, and 3 if Python failed or gave a wrong answer, or the output was lost.
 
 ## How it chooses
 Python rounds the values with `decimal`, and finds boundaries by dynamic programming with
@@ -62,21 +62,52 @@ Time depends on the number of different figures. Five bands take under a second 
 to the dollar, and about 11 seconds if nearly all their figures differ. More bands take longer,
 most of all with runners-up: 12 bands of 30,000 different figures took 48 seconds.
 
-## What's proved
-Python's boundaries are checked on every run, and nothing is offered if they fail. It's proved that
-the check passes just the valid ones, and that in every legend that's offered:
+## What's checked on every run
+Nothing is proved about the Python code. Its answers are checked, and one that fails ends the run
+with no legend.
 
+- **Each figure and required boundary** is checked against its own digits, and **each legend**
+  against the rules. Both checks are proved to pass just the right answers.
+- **The set of legends** has to have three different groupings, or all that exist. It's proved that
+  no other set passes. That every such set passes is only tested.
+- **Each fit** is worked out again, exactly. **Each style** has to name one legend, with the balanced
+  one first and none fitting better than the tightest. These two checks are only tested.
+
+## What's proved
+`stet prove --list-claims` lists the claims. With those checks, in every legend that's offered:
+
+- Each figure is its own region's value, rounded to your precision, with halves away from zero.
 - Each region with a value is in exactly one band. Its figure is within that band's bounds, and no
   other's. A higher figure never has a lower band, and equal figures share one.
-- There are as many bands as you asked for, and none is empty.
+- There are as many bands as you asked for, with no gap between them, and none is empty.
 - A region has no figure and no band if, and only if, its value was read as missing.
-- One band ends and the next begins at each required boundary.
+- One band ends and the next begins at exactly each number that you required.
 
-It's also proved that a region counts as depending on the choice just when two of the legends give
-it different bands.
+No two of the legends group the regions alike. Fewer than three are offered only if no other
+grouping keeps the rules, and a request is called impossible only if none does.
+
+In what's printed:
+
+- A figure reads as the rounded value, and a label as its band's bounds. So a reader who compares
+  the two texts puts the figure in the same band as the program. src/reading.stet says how they read.
+- The CSV has one row for each region, in order. The row has its name, its figure, its band's number
+  and label in each legend, and "yes" just when two legends give it different bands. A missing value
+  has no figure or number, and the label "No data". This proof goes as far as standard output.
+- In the comparison, a band's row has its number, its label and the count of the figures that fit
+  it, and "No data" counts the missing values. The regions that depend on the choice are each picked
+  once, with no others, and each one's row has its own name, figure and bands. These proofs stop at
+  the cells of a row.
+
+In what's read, a blank cell or a `--missing` mark never becomes a number, and a number is missing
+only if you marked it. A number with no plus sign or exponent is read exactly, if it's accepted.
 
 ## What's only tested
-The proofs are about figures and boundaries once they're whole numbers of one unit, such as cents.
-Reading the file, rounding values, converting the required boundaries, and printing the figures,
-labels, counts and lists are only tested. So is all of the search: that it finds legends whenever
-any exist, and that they're the best, are compared with trying every legend on small inputs.
+- **Reading:** the options, finding the file's rows and columns, which spellings of a number are
+  accepted, and numbers with a plus sign or an exponent.
+- **The search:** that it finds legends whenever any exist, and that they're the best of their
+  styles, are compared with trying every legend on small inputs.
+- **The rest of the printing:** putting the comparison's rows into tables, the headings of both
+  outputs, a figure's commas and number of places, and the list of regions that round across a
+  required boundary. On drawn requests, a test works out every cell of both outputs from the printed
+  boundaries alone.
+- **The exit codes and messages,** including which reason is given for an impossible request.
