@@ -84,9 +84,15 @@ spec fn leaves_no_band_empty(figures: [Int?], boundaries: [Int]) -> Bool {
   }
 }
 
+spec fn is_in_order(boundaries: [Int]) -> Bool {
+  every j in 0..boundaries.size {
+    every i in 0..j { boundaries[i] <= boundaries[j] }
+  }
+}
+
 pub spec fn keeps_rules(brief: Brief, boundaries: [Int]) -> Bool {
   boundaries.size == brief.band_count - 1
-    and boundaries.is_sorted()
+    and is_in_order(boundaries)
     and brief.required.all(boundary => boundaries.has(boundary))
     and leaves_no_band_empty(brief.figures, boundaries)
 }
