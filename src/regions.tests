@@ -18,6 +18,12 @@ test "a mark for missing values matches as text or as a number" {
     == [missing("Ash"), missing("Elm"), known("Fir", 999)]
 }
 
+test "a mark or a heading that's copied from the file with its spaces still matches" {
+  expect read("town, rent\nAsh, -999\n", Layout { missing_marks: [" -999"] }) == [missing("Ash")]
+  expect read("town,rent\nAsh,: \n", Layout { missing_marks: [": "] }) == [missing("Ash")]
+  expect read("town, rent\nAsh, 950\n", Layout { value_column: " rent" }) == [known("Ash", 950)]
+}
+
 test "columns are chosen by their headings" {
   expect read("id,rent,town\n7,950,Ash\n", Layout { name_column: "town", value_column: "rent" })
     == [known("Ash", 950)]
