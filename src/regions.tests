@@ -1,3 +1,5 @@
+import random
+
 fn known(name: Str, value: Int) -> Region { Region { name, value: Number.of_units(value, 0) } }
 fn missing(name: Str) -> Region { Region { name, value: none } }
 
@@ -49,4 +51,56 @@ test "a bad row is refused with its line" {
   expect read("town,rent\nAsh,1\n\nAsh,2\n", Layout {}) fails Problem.repeated_name(4, "Ash", 2)
   expect read("town,rent\n,1\n", Layout {}) fails Problem.no_name(2)
   expect read("town,rent\nAsh,1,200\n", Layout {}) fails csv.ParseError { line: 2, .. }
+}
+
+// A drawn file, and the regions that it stands for.
+data Sample { rows: List<List<Text>>, layout: Layout, regions: List<Region> }
+
+fn pick(edit rng: random.Rng, texts: [Str]) -> Text { texts[rng.below(texts.size)] }
+
+fn draw_sample(edit rng: random.Rng) -> Sample {
+  mark = pick(edit rng, ["-999", "9999", ":", "no data"])
+  var rows: List<List<Text>> = [["town", "rent", "id"]]
+  var regions = List<Region>()
+  for id in 0..rng.below(8) {
+    name = "Ward {id}"
+    if rng.below(3) == 0 {
+      rows.push([name, pick(edit rng, [mark, "", "NA"]), "{id}"])
+      regions.push(missing(name))
+    } else {
+      rent = 600 * rng.below(4)
+      rows.push([name, rent.with_commas(), "{id}"])
+      regions.push(known(name, rent))
+    }
+  }
+
+  var columns = [0, 1, 2]
+  rng.shuffle(edit columns)
+  Sample {
+    rows: rows.map(row => columns.map(at => row[at])),
+    layout: Layout { name_column: "town", value_column: "rent", missing_marks: [mark] },
+    regions,
+  }
+}
+
+fn as_csv(rows: [List<Text>]) -> Text {
+  var out = csv.Writer.for_programs(',')
+  for row in rows { out.write_row(row) }
+  out.take_text()
+}
+
+fn spaces(edit rng: random.Rng) -> Text { pick(edit rng, ["", " ", "  ", "\t", "\u{a0}"]) }
+fn pad(edit rng: random.Rng, edit text: Text) { text = spaces(edit rng) + text + spaces(edit rng) }
+
+test "spaces around any cell or option change nothing" (seed: u64) {
+  var rng = random.new(seed)
+  var sample = draw_sample(edit rng)
+  for edit row in sample.rows {
+    for edit cell in row { pad(edit rng, edit cell) }
+  }
+
+  for edit mark in sample.layout.missing_marks { pad(edit rng, edit mark) }
+  if edit sample.layout.name_column is some(name) { pad(edit rng, edit name) }
+  if edit sample.layout.value_column is some(name) { pad(edit rng, edit name) }
+  expect read(as_csv(sample.rows), sample.layout) == sample.regions
 }
