@@ -32,6 +32,7 @@
   or repeated name, or a value that's neither a number nor marked as missing, stops the run.
 - A number may have commas between thousands, and an exponent from -999 to 999. A decimal comma is
   refused, unless it could be a thousands separator: 1,234 is always over a thousand.
+- Spaces around a cell, a `--missing` mark or a column's name are ignored.
 - NA and N/A match in any case. A `--missing` mark matches exactly, or as a number.
 - A figure or a required boundary has at most 18 digits, counted down to the precision or to the
   last digit of any required boundary, whichever is finer. A longer one is refused.

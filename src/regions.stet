@@ -53,7 +53,7 @@ pub fn read(text: Str, layout: Layout) -> List<Region> {
     if line_of_name.get(name) is some(first) { fail Problem.repeated_name(line, name, first) }
     line_of_name[name] = line
 
-    value = read_value(unicode.trim(reader.row[value_at]), layout.missing_marks, line)
+    value = read_value(reader.row[value_at], layout.missing_marks, line)
     regions.push(Region { name, value })
   }
 
@@ -86,30 +86,34 @@ fn looks_like_value(cell: Str, missing_marks: [Text]) -> Bool {
 }
 
 fn find_column(headings: [Text], name: Str) -> Int {
-  headings.find_where(heading => heading == name) else fail Problem.no_such_column(name, headings)
+  headings.find_where(heading => heading == unicode.trim(name))
+    else fail Problem.no_such_column(name, headings)
 }
 
 fn is_marked_missing(cell: Str, missing_marks: [Text]) -> Bool {
-  cell.lower_ascii() is "" | "na" | "n/a" or missing_marks.any(mark => mark == cell)
+  cell.lower_ascii() is "" | "na" | "n/a" or missing_marks.any(mark => unicode.trim(mark) == cell)
 }
 
 // Returns none if the cell says that the value is missing.
 fn read_value(cell: Str, missing_marks: [Text], line: Int) -> Number? {
   // A blank or a mark never becomes a number, and a number is missing only if the editor marked it.
-  claim if cell is "" | "NA" | "N/A" or missing_marks.any(mark => mark == cell) {
+  claim if unicode.trim(cell) is "" | "NA" | "N/A" or missing_marks.any(mark => mark == cell) {
     succeeds and result is none
   }
 
-  claim if succeeds and result is some(value) { Number.read(cell) == value }
-  claim if Number.read(cell) is some(value)
-      and not missing_marks.any(mark => Number.read(mark) == value) {
+  claim if succeeds and result is some(value) { number_in(cell) == value }
+  claim if number_in(cell) is some(value)
+      and not missing_marks.any(mark => number_in(mark) == value) {
     succeeds and result == value
   }
 
-  if is_marked_missing(cell, missing_marks) { return none }
+  trimmed = unicode.trim(cell)
+  if is_marked_missing(trimmed, missing_marks) { return none }
 
-  number = Number.read(cell) else fail Problem.not_a_number(line, cell)
+  number = Number.read(trimmed) else fail Problem.not_a_number(line, trimmed)
 
   // A mark such as -999 may have been exported as -999.0.
-  if missing_marks.any(mark => Number.read(mark) == number) { none } else { number }
+  if missing_marks.any(mark => number_in(mark) == number) { none } else { number }
 }
+
+fn number_in(text: Str) -> Number? { Number.read(unicode.trim(text)) }
