@@ -46,6 +46,10 @@ test "a first line of data isn't taken for headings" {
   expect read("town,2026\nAsh,950\n", Layout { value_column: "2026" }) == [known("Ash", 950)]
 }
 
+test "a first region isn't lost because its value is badly written" {
+  expect read("Ash,{each("$950", "3500+", "..")}\nElm,800\n", Layout {}) fails Problem.no_header
+}
+
 test "a bad row is refused with its line" {
   expect read("town,rent\nAsh,1\nElm,9S0\n", Layout {}) fails Problem.not_a_number(3, "9S0")
   expect read("town,rent\nAsh,1\n\nAsh,2\n", Layout {}) fails Problem.repeated_name(4, "Ash", 2)
