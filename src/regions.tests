@@ -108,3 +108,17 @@ test "spaces around any cell or option change nothing" (seed: u64) {
   if edit sample.layout.value_column is some(name) { pad(edit rng, edit name) }
   expect read(as_csv(sample.rows), sample.layout) == sample.regions
 }
+
+test "a first line is taken for headings just when it has a word over the values" (seed: u64) {
+  var rng = random.new(seed)
+  signs = ["0", "950", "٣", ",", ".", " ", "-", "−", "+", "<", "%", "$", "€", "*"]
+  value = List.filled_by(rng.below(6), _ => pick(edit rng, signs)).join("")
+  expect read(as_csv([["Ash", value], ["Elm", "800"]]), Layout {}) fails Problem.no_header
+
+  heading = value + pick(edit rng, ["rent", "Ø", "家賃"])
+  expect read(as_csv([["town", heading], ["Elm", "800"]]), Layout {}) == [known("Elm", 800)]
+
+  // The editor can vouch for any heading by naming it.
+  expect read(as_csv([["town", value], ["Elm", "800"]]), Layout { value_column: value })
+    == [known("Elm", 800)]
+}
