@@ -30,6 +30,8 @@
 - A fit is rounded down, so 100.0% means that each band has only one figure.
 - The file is UTF-8, separated by commas, and starts with headings. Blank rows are skipped. A blank
   or repeated name, or a value that's neither a number nor marked as missing, stops the run.
+- If the values' heading has no letter, as in 2025-26 or %, or reads as a value, it has to be given
+  with `--value`. Otherwise the file is taken to have no headings, and is refused.
 - A number may have commas between thousands, and an exponent from -999 to 999. A decimal comma is
   refused, unless it could be a thousands separator: 1,234 is always over a thousand.
 - Spaces around a cell, a `--missing` mark or a column's name are ignored.

@@ -41,7 +41,7 @@ legend. Color the regions by those bands, since an unrounded value may be across
 | `-b`, `--bands N` | How many bands the map has. The default is 5. |
 | `-r`, `--require BOUNDARY` | A boundary that has to appear. Can be repeated. |
 | `--name COLUMN` | The column of region names, if it isn't the first. |
-| `--value COLUMN` | The column of values, if the file has more than two or its heading is a number. |
+| `--value COLUMN` | The column of values, if the file has more than two or its heading isn't a word. |
 | `--missing MARK` | A cell that means no data, besides a blank, NA and N/A. Can be repeated. |
 
 The file can be `-` for standard input. The exit code is 1 if no legend can keep the rules, 2 for a

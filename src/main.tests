@@ -226,7 +226,7 @@ test "a file that's refused is told what to mend" with scenarios {
   with_tool(() => {
     expect run_command("- -p 1", input: "Ash,5\n") == refusal(
       2,
-      "the first line has to be headings. If the values' heading is a number, give it with --value",
+      "the first line has to be headings. If the values' heading isn't a word, give it with --value",
     )
     expect run_command("- -p 1", input: "a,b,c\n")
       == refusal(2, "choose two columns with --name and --value. The file has: a, b, c")

@@ -24,7 +24,7 @@ pub type Problem =
 pub Problem is Shown {
   fn text(self) -> Text {
     match self {
-      :no_header => "the first line has to be headings. If the values' heading is a number, give it with --value"
+      :no_header => "the first line has to be headings. If the values' heading isn't a word, give it with --value"
       :unclear_columns(headings) =>
         "choose two columns with --name and --value. The file has: {headings.join(", ")}"
       :no_such_column(name, headings) =>
@@ -81,8 +81,10 @@ fn find_columns(headings: [Text], layout: Layout) -> (Int, Int) {
   (name_at, value_at)
 }
 
+// A value may be one that can't be read, such as $950 or 3500+.
 fn looks_like_value(cell: Str, missing_marks: [Text]) -> Bool {
-  is_marked_missing(cell, missing_marks) or Number.read(cell) is not none
+  has_letter = cell.chars.any(c => unicode.is_letter(c))
+  not has_letter or is_marked_missing(cell, missing_marks) or Number.read(cell) is not none
 }
 
 fn find_column(headings: [Text], name: Str) -> Int {
