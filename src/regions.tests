@@ -14,6 +14,11 @@ test "a spreadsheet's export is read" {
     == [known("Ash, North", 1200), known("Elm", 950)]
 }
 
+test "a line of spaces, or a blank row above the headings, is skipped" {
+  expect read(each("town,rent\nAsh,950\n \n", ",\ntown,rent\nAsh,950\n"), Layout {})
+    == [known("Ash", 950)]
+}
+
 test "a mark for missing values matches as text or as a number" {
   text = "region,rent\nAsh,..\nElm,-999.0\nFir,999\n"
   expect read(text, Layout { missing_marks: ["..", "-999"] })
