@@ -46,6 +46,12 @@ test "columns aren't guessed" {
   expect read("town,rent\n", Layout { value_column: "pay" }) fails Problem.no_such_column("pay", _)
 }
 
+test "only a blank heading may be repeated" {
+  layout = Layout { value_column: "rent" }
+  expect read("town,rent, rent\n", layout) fails csv.ParseError { line: 1, kind: :duplicate_column }
+  expect read("town,rent,,\nAsh,950,,\n", layout) == [known("Ash", 950)]
+}
+
 test "a first line of data isn't taken for headings" {
   expect read(each("", "Ash,950\nElm,800\n", "Ash,\nElm,800\n"), Layout {}) fails Problem.no_header
   expect read("town,2026\nAsh,950\n", Layout { value_column: "2026" }) == [known("Ash", 950)]
@@ -126,4 +132,19 @@ test "a first line is taken for headings just when it has a word over the values
   // The editor can vouch for any heading by naming it.
   expect read(as_csv([["town", value], ["Elm", "800"]]), Layout { value_column: value })
     == [known("Elm", 800)]
+}
+
+test "blank rows change nothing, and any other row has to fit the headings" (seed: u64) {
+  var rng = random.new(seed)
+  var sample = draw_sample(edit rng)
+  for _ in 0..=rng.below(4) {
+    blank = List.filled_by(1 + rng.below(5), _ => spaces(edit rng))
+    sample.rows.insert(rng.below(sample.rows.size + 1), blank)
+  }
+
+  text = as_csv(sample.rows)
+  expect read(text, sample.layout) == sample.regions
+
+  misfit = pick(edit rng, ["1", "1,2", "1,2,3,4", ",,,4"])
+  expect read(text + misfit, sample.layout) fails csv.ParseError { kind: :wrong_cell_count, .. }
 }
