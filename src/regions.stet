@@ -38,16 +38,16 @@ pub Problem is Shown {
 }
 
 pub fn read(text: Str, layout: Layout) -> List<Region> {
-  var reader = csv.named_reader(text, ',')
-  reader.rename_columns(heading => unicode.trim(heading))
-  (name_at, value_at) = find_columns(reader.names, layout)
+  // A named_reader would refuse a blank row for its width, or take one for the headings.
+  var reader = csv.reader(text, ',')
+  headings = read_headings(edit reader)
+  (name_at, value_at) = find_columns(headings, layout)
 
   var regions = List<Region>(), line_of_name = Map<Text, Int>()
-  while reader.next() {
-    // A spreadsheet exports a blank row as a line of commas.
-    if reader.row.all(cell => unicode.trim(cell).is_empty()) { continue }
-
+  while next_filled_row(edit reader) {
     line = reader.line
+    if reader.row.size != headings.size { fail csv.ParseError { line, kind: :wrong_cell_count } }
+
     name = unicode.trim(reader.row[name_at])
     if name.is_empty() { fail Problem.no_name(line) }
     if line_of_name.get(name) is some(first) { fail Problem.repeated_name(line, name, first) }
@@ -60,10 +60,30 @@ pub fn read(text: Str, layout: Layout) -> List<Region> {
   regions
 }
 
+// Skips blank rows, which a spreadsheet exports as lines of commas. Returns false at the end.
+fn next_filled_row(edit reader: csv.Reader) -> Bool {
+  while reader.next() {
+    if reader.row.any(cell => not unicode.trim(cell).is_empty()) { return true }
+  }
+
+  false
+}
+
+fn read_headings(edit reader: csv.Reader) -> List<Text> {
+  if not next_filled_row(edit reader) { fail Problem.no_header }
+
+  headings = reader.row.map(cell => "{unicode.trim(cell)}")
+  named = headings.filter(heading => not heading.is_empty())
+  if Set.of(named).size < named.size {
+    fail csv.ParseError { line: reader.line, kind: :duplicate_column }
+  }
+
+  headings
+}
+
 // Returns the positions of the names and of the values. The values' column has to be named if the
 // file has more than two, since a column of ids would make a plausible legend.
 fn find_columns(headings: [Text], layout: Layout) -> (Int, Int) {
-  if headings.is_empty() { fail Problem.no_header }
   name_at = if layout.name_column is some(name) { find_column(headings, name) } else { 0 }
   value_at = match layout.value_column {
     some(name) => find_column(headings, name)
