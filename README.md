@@ -98,8 +98,9 @@ In what's printed:
   once, with no others, and each one's row has its own name, figure and bands. These proofs stop at
   the cells of a row.
 
-In what's read, a blank cell or a `--missing` mark never becomes a number, and a number is missing
-only if you marked it. A number with no plus sign or exponent is read exactly, if it's accepted.
+In what's read, a blank cell or a `--missing` mark never becomes a number, and nor does a number
+that equals a mark. A number is missing only if you marked it. Any other cell is refused, unless
+it's NA or N/A. A number with no plus sign or exponent is read exactly, if it's accepted.
 
 ## What's only tested
 - **Reading:** the options, finding the file's rows and columns, which spellings of a number are

@@ -129,6 +129,17 @@ fn read_value(cell: Str, missing_marks: [Text], line: Int) -> Number? {
     succeeds and result == value
   }
 
+  // A marked number never gets a band, however it's written.
+  claim if succeeds and result is some(value) {
+    missing_marks.all(mark => number_in(mark) != value)
+  }
+
+  // A cell that can't be read is never passed off as missing.
+  claim if succeeds and number_in(cell) is none {
+    unicode.trim(cell).lower_ascii() is "" | "na" | "n/a"
+      or missing_marks.any(mark => unicode.trim(mark) == unicode.trim(cell))
+  }
+
   trimmed = unicode.trim(cell)
   if is_marked_missing(trimmed, missing_marks) { return none }
 
