@@ -100,11 +100,12 @@ In what's printed:
 
 In what's read, a blank cell or a `--missing` mark never becomes a number, and nor does a number
 that equals a mark. A number is missing only if you marked it. Any other cell is refused, unless
-it's NA or N/A. A number with no plus sign or exponent is read exactly, if it's accepted.
+it's NA or N/A. A number is read exactly if it's accepted, has no exponent, and starts with a digit
+or with a minus sign and a digit.
 
 ## What's only tested
 - **Reading:** the options, finding the file's rows and columns, which spellings of a number are
-  accepted, and numbers with a plus sign or an exponent.
+  accepted, and numbers with a plus sign, an exponent or no digit before the point.
 - **The search:** that it finds legends whenever any exist, and that they're the best of their
   styles, are compared with trying every legend on small inputs.
 - **The rest of the printing:** putting the comparison's rows into tables, the headings of both

@@ -167,7 +167,7 @@ pub Number is FromText {
 
   // Reads a number such as 950, -0.5, 1,187.43 or 1.2e-05.
   fn read(text: Str) -> Number? {
-    // One that has no plus sign or exponent is read as a reader would.
+    // One with no plus sign, exponent or bare point (as in -.5) is read as a reader would.
     claim if result is some(number) and as_read(text) is some(seen) { number.amount().equals(seen) }
 
     proof plain_parts(text)

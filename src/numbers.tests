@@ -45,6 +45,27 @@ test "what's printed reads back the same" (
   expect Number.read("{units}e{exponent}") == number
 }
 
+test "a sign, a bare point and an exponent are read exactly, in any mix" (
+  whole: u32,
+  thousandths: u8,
+  exponent: SmallExponent,
+) {
+  fraction = Int(thousandths).zero_pad(3)
+  spellings: List<(Text, Int)> = [
+    (".{fraction}", Int(thousandths)),
+    ("{whole}", 1000 * Int(whole)),
+    ("{whole}.", 1000 * Int(whole)),
+    ("{Int(whole).with_commas()}.{fraction}", 1000 * Int(whole) + thousandths),
+  ]
+  for (digits, units) in spellings {
+    for (sign, factor) in [("", 1), ("+", 1), ("-", -1)] {
+      expect Number.read("{sign}{digits}") == Number.of_units(factor * units, -3)
+      expect Number.read("{sign}{digits}E{exponent}")
+        == Number.of_units(factor * units, exponent - 3)
+    }
+  }
+}
+
 test "numbers compare by their values" (a: i16, b: i16) {
   shift = each(0..3)
   expect Number.of_units(a, shift).is_below(Number.of_units(b, 0)) == (Int(a) * 10.pow(shift) < b)
