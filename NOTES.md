@@ -11,6 +11,15 @@
   command offers no legend and says why. It never drops a boundary or a band by itself.
 - **May zero be a mark for missing values?** It may, since some sources write 0 for no data. So
   `--missing 0` shows every zero as missing, which is the one exception to rule 4.
+- **Should a required boundary keep its trailing zeros?** Rule 5 is taken to be about its value, so
+  `--require 1187.50` is printed as 1,187.5, even beside figures with two places. Labels could
+  instead have the places that were typed, or those of the figures.
+- **Should an average be accepted with all of a float's digits?** It counts toward the limit of 18
+  digits below, so `--require 94.28571428571429` is refused if any figure is 10,000 or more, until
+  the editor shortens it. Lifting the limit would take integers of any size throughout.
+- **Should `--value` always be required?** It isn't for a file of two columns. So if such a file has
+  no headings, and its first value has a letter in it, as in "withheld" or "950 EUR", that line is
+  taken for headings and its region is left out. Always naming the column would rule that out.
 
 ## Rules that must always hold
 1. Every region with a known value is in exactly one band.
@@ -25,11 +34,14 @@
 - A figure that's on a boundary is in the band above it.
 - Groups are measured by their printed figures, and every region counts equally.
 - Of the numbers that would group the figures in the same way, the boundary is the roundest, and of
-  equally round ones the nearest to the middle of the gap.
+  equally round ones the nearest to the middle of the gap. Here the roundest is a multiple of the
+  largest step in the series 1, 5, 10, 50 and so on, so 5,000 is chosen over 3,000. When different
+  groupings are compared, any two boundaries with one significant digit are equally round.
 - No two legends group the regions in the same way, so fewer than three are offered if fewer exist.
 - A fit is rounded down, so 100.0% means that each band has only one figure.
 - The file is UTF-8, separated by commas, and starts with headings. Blank rows are skipped. A blank
-  or repeated name, or a value that's neither a number nor marked as missing, stops the run.
+  or repeated name, or a value that's neither a number nor marked as missing, stops the run. So does a
+  row with more or fewer cells than the headings, or a repeated heading that isn't blank.
 - If the values' heading has no letter, as in 2025-26 or %, or reads as a value, it has to be given
   with `--value`. Otherwise the file is taken to have no headings, and is refused.
 - A number may have commas between thousands, and an exponent from -999 to 999. A decimal comma is
@@ -39,4 +51,5 @@
 - A figure or a required boundary has at most 18 digits, counted down to the precision or to the
   last digit of any required boundary, whichever is finer. A longer one is refused.
 - Regions that round across a required boundary are listed in the comparison, and not in the CSV.
-- The CSV is for mapping tools, so names are written as they were read, with no spreadsheet escapes.
+- The CSV is for mapping tools, so names lose only the spaces around them, and get no spreadsheet
+  escapes. The comparison shows a name's control characters as U+FFFD.

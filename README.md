@@ -45,7 +45,8 @@ legend. Color the regions by those bands, since an unrounded value may be across
 | `--missing MARK` | A cell that means no data, besides a blank, NA and N/A. Can be repeated. |
 
 The file can be `-` for standard input. The exit code is 1 if no legend can keep the rules, 2 for a
-bad option or file, and 3 if Python failed or gave a wrong answer, or the output was lost.
+bad option or file, and 3 if Python failed or gave a wrong answer, or the output was lost. It's also
+2 if main.foreign is missing, and 141 if the output is a pipe that closes early.
 
 ## How it chooses
 Python rounds the values with `decimal`, and finds boundaries by dynamic programming with
