@@ -100,9 +100,9 @@ In what's printed:
   the cells of a row.
 
 In what's read, a blank cell or a `--missing` mark never becomes a number, and nor does a number
-that equals a mark. A number is missing only if you marked it. Any other cell is refused, unless
-it's NA or N/A. A number is read exactly if it's accepted, has no exponent, and starts with a digit
-or with a minus sign and a digit.
+that equals a mark. A number is missing only if you marked it. A cell that isn't a number, a
+blank, a mark, NA or N/A is refused. A number is read exactly if it's accepted, has no exponent, and
+starts with a digit or with a minus sign and a digit.
 
 ## What's only tested
 - **Reading:** the options, finding the file's rows and columns, which spellings of a number are
