@@ -1,35 +1,32 @@
 # Notes
 
 ## Open questions about the spec
-- **What are a legend's "band counts"?** They're taken to be how many regions each band has. All the
-  legends that are offered have the same number of bands, which the editor chooses.
-- **Does a region's value or its printed figure decide its band?** The figure does, since that's
-  what a reader sees. A rent of 999.60 that's printed as 1,000 is in the band that starts at 1,000.
-- **What if a required boundary has more digits than the figures,** as an average often does? It's
-  kept and printed exactly, and not rounded to the figures' precision.
-- **What if the rules can't all be kept,** as when a required boundary is above every figure? The
-  command offers no legend and says why. It never drops a boundary or a band by itself.
-- **May zero be a mark for missing values?** It may, since some sources write 0 for no data. So
-  `--missing 0` shows every zero as missing, which is the one exception to rule 4.
 - **Should a required boundary keep its trailing zeros?** Rule 5 is taken to be about its value, so
   `--require 1187.50` is printed as 1,187.5, even beside figures with two places. Labels could
   instead have the places that were typed, or those of the figures.
 - **Should an average be accepted with all of a float's digits?** It counts toward the limit of 18
   digits below, so `--require 94.28571428571429` is refused if any figure is 10,000 or more, until
   the editor shortens it. Lifting the limit would take integers of any size throughout.
-- **Should `--value` always be required?** It isn't for a file of two columns. So if such a file has
-  no headings, and its first value has a letter in it, as in "withheld" or "950 EUR", that line is
-  taken for headings and its region is left out. Always naming the column would rule that out.
 
 ## Rules that must always hold
 1. Every region with a known value is in exactly one band.
 2. No band is empty.
-3. A region's printed figure never contradicts its band's label.
-4. A missing value is never shown as zero or given a band, and a zero is never shown as missing.
+3. However many places a label shows, it reads as exactly its band's bounds, so no printed figure
+   contradicts it.
+4. A missing value is never shown as zero or given a band, and a zero is never shown as missing. The
+   one exception is `--missing 0`, which shows every zero as missing.
 5. Every boundary that I require is in every legend, exactly as I gave it.
 6. I'm told of every region whose color depends on which legend I choose, and of no other.
 
 ## Other rules
+- A legend's band counts are how many regions each band has.
+- A region's printed figure decides its band. A rent of 999.60 that's printed as 1,000 is in the
+  band that starts at 1,000.
+- A required boundary is never rounded, even if it has more digits than the figures.
+- A request that can't keep the rules is refused, with the reason. No boundary or band is dropped.
+- If any of a legend's boundaries, required or chosen, is printed with a decimal point, those that
+  the program chose have as many places as the figures. Otherwise they're whole. Each legend is
+  taken by itself, and has the same labels in the comparison and the CSV.
 - Halves round away from zero, and zero is printed with no sign.
 - A figure that's on a boundary is in the band above it.
 - Groups are measured by their printed figures, and every region counts equally.
@@ -42,6 +39,7 @@
 - The file is UTF-8, separated by commas, and starts with headings. Blank rows are skipped. A blank
   or repeated name, or a value that's neither a number nor marked as missing, stops the run. So does a
   row with more or fewer cells than the headings, or a repeated heading that isn't blank.
+- `--value` is optional for a file of two columns.
 - If the values' heading has no letter, as in 2025-26 or %, or reads as a value, it has to be given
   with `--value`. Otherwise the file is taken to have no headings, and is refused.
 - A number may have commas between thousands, and an exponent from -999 to 999. A decimal comma is

@@ -44,6 +44,9 @@ legend. Color the regions by those bands, since an unrounded value may be across
 | `--value COLUMN` | The column of values, if the file has more than two or its heading isn't a word. |
 | `--missing MARK` | A cell that means no data, besides a blank, NA and N/A. Can be repeated. |
 
+The file has to start with headings. Without them, a first region whose value has a word in it, as
+in `Ash,withheld`, is taken for headings and left out.
+
 The file can be `-` for standard input. The exit code is 1 if no legend can keep the rules, 2 for a
 bad option or file, and 3 if Python failed or gave a wrong answer, or the output was lost. It's also
 2 if main.foreign is missing, and 141 if the output is a pipe that closes early.
