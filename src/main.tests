@@ -86,6 +86,58 @@ test "values that round across a required boundary are listed" with scenarios {
   })
 }
 
+test "a required boundary keeps its zeros in labels and in the list of regions" with scenarios {
+  input = "region,rent\nAsh,850\nBay,1187.45\nCam,1500\nDee,\n"
+  expected = """
+    Legend A (balanced, tightest, roundest): fit 100.0%
+    Band  Label                    Regions
+       1  Under 1,000                    1
+       2  1,000 to under 1,187.40        1
+       3  1,187.40 or more               1
+          No data                        1
+
+    There's no other way to group these figures.
+
+    Rounding takes these across a required boundary. Their bands follow their figures:
+    Region     Value  Figure  Boundary
+    Bay     1,187.45   1,187  1,187.40
+    """
+  with_tool(() => {
+    expect run_command("- -p 1 -b 3 -r 1187.4 -r 1,187.40", input: input)
+      == CommandResult { stdout: "{expected}\n" }
+  })
+}
+
+test "a required boundary keeps its zeros in a refusal" with scenarios {
+  input = "region,rent\nAsh,900\nBay,1100\n"
+  with_tool(() => {
+    expect run_command("- -p 1 -b 2 -r 5000.50", input: input) == refusal(
+      1,
+      "no legend is possible: no printed figure is in \"5,000.50 or more\", so a required boundary leaves a band empty",
+    )
+    expect run_command("- -p 1 -b 2 -r 1e18 -r 1000000000000000000.00", input: input) == refusal(
+      2,
+      "1,000,000,000,000,000,000.00 has more than 18 digits when it's counted in steps of 1",
+    )
+  })
+}
+
+test "a required boundary's zeros don't count toward the 18 digits" with scenarios {
+  input = "region,density\nAsh,50\nBay,90\nCam,12000\n"
+  expected = """
+    Legend A (balanced, tightest, roundest): fit 99.9%
+    Band  Label                         Regions
+       1  Under 94.50000000000000000          2
+       2  94.50000000000000000 or more        1
+
+    There's no other way to group these figures.
+    """
+  with_tool(() => {
+    expect run_command("- -p 1 -b 2 -r 94.50000000000000000", input: input)
+      == CommandResult { stdout: "{expected}\n" }
+  })
+}
+
 test "the table has every region, with zero apart from missing" with scenarios {
   expected = """
     region,figure,band_A,label_A,band_B,label_B,band_C,label_C,depends_on_choice
