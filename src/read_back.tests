@@ -6,7 +6,10 @@ import server/scenarios { CommandResult, run_command }
 import ./main
 
 // Its numbers are in thousandths.
-data Request { step: Int, band_count: Int, required: List<Int>, values: List<Int?> }
+data Request { step: Int, band_count: Int, required: List<Required>, values: List<Int?> }
+
+// `places` is how many it has to be printed with, if it's only given once.
+data Required { number: Int, typed: Text, places: Int }
 
 type Thousandths = Decimal(3)
 type Rows = List<List<Text>>
@@ -20,12 +23,39 @@ fn draw_number(edit rng: random.Rng, step: Int) -> Int {
   }
 }
 
+// Types the number with any count of zeros after it, and sometimes in one of its odder forms.
+fn draw_required(edit rng: random.Rng, number: Int) -> Required {
+  if rng.below(5) == 0 {
+    typed = ["{number}e-3", "{Thousandths.units(number)}0E0"][rng.below(2)]
+    return Required { number, typed, places: fewest_places(number) }
+  }
+
+  places = fewest_places(number) + [0, 0, 0, 1, 2, 20][rng.below(6)]
+  sign = if number < 0 { "-" } else if number == 0 { ["", "-"][rng.below(2)] } else { "" }
+  digits = with_places(number.abs(), places)
+  typed = match rng.below(5) {
+    0 => "{sign}{digits}"
+    1 if number >= 0 => "+{digits}"
+    2 if places == 0 => "{sign}{digits}."
+    3 if digits.starts_with("0.") => "{sign}{digits[1..]}"
+    else => "{sign}{digits.replace(",", "")}"
+  }
+
+  Required { number, typed, places }
+}
+
 fn draw_request(edit rng: random.Rng) -> Request {
   step = 10.pow(rng.below(7))
-  var required = List<Int>(), values = List<Int?>()
-  for _ in 0..rng.below(4) { required.push(draw_number(edit rng, step)) }
+  var required = List<Required>(), values = List<Int?>()
+  for _ in 0..rng.below(4) {
+    number = draw_number(edit rng, step)
+    required.push(draw_required(edit rng, number))
+  }
+
   band_count = max(required.size + rng.below(5), 1)
-  if rng.below(4) == 0 and required.first() is some(again) { required.push(again) }
+  if rng.below(4) == 0 and required.first() is some(again) {
+    required.push(draw_required(edit rng, again.number))
+  }
 
   if rng.below(3) > 0 { values.append([-900 * step, 1200 * step]) }
   for _ in 0..rng.below(20) {
@@ -38,6 +68,22 @@ fn draw_request(edit rng: random.Rng) -> Request {
 
 fn written(number: Int) -> Text {
   Thousandths.units(number).text().without_trailing_zeros().with_commas()
+}
+
+fn fewest_places(number: Int) -> Int { (written(number).cut('.').1 else "").size }
+
+fn with_places(number: Int, places: Int) -> Text {
+  point = if places > 0 and number % 1000 == 0 { "." } else { "" }
+  "{written(number)}{point}{"0".repeat(places - fewest_places(number))}"
+}
+
+fn Request.required_numbers(self) -> List<Int> {
+  Set.of(@required.map(boundary => boundary.number)).keys().sorted()
+}
+
+fn Request.boundary_text(self, number: Int) -> Text {
+  typed = @required.filter(boundary => boundary.number == number).map(boundary => boundary.places)
+  with_places(number, typed.max() else fewest_places(number))
 }
 
 fn Request.input(self) -> Text {
@@ -55,7 +101,7 @@ fn Request.input(self) -> Text {
 }
 
 fn Request.arguments(self) -> Text {
-  boundaries = @required.map(boundary => " -r {Thousandths.units(boundary)}").join("")
+  boundaries = @required.map(boundary => " -r {boundary.typed}").join("")
   "- -p {written(@step)} -b {@band_count}{boundaries}"
 }
 
@@ -75,7 +121,7 @@ fn Request.figure_text(self, value: Int) -> Text {
 // Counts the groupings, by choosing for each gap between figures whether it has a boundary.
 fn Request.ways(self) -> Int {
   figures = Set.of(@figures()).keys().sorted()
-  var unplaced = Set.of(@required).keys()
+  var unplaced = @required_numbers()
   var by_boundaries = List.filled_by(@band_count, count => Int(count == 0 and figures.size > 0))
   for at in 1..figures.size {
     forced = unplaced.find_where(boundary => figures[at - 1] < boundary <= figures[at])
@@ -94,22 +140,33 @@ fn band(boundaries: [Int], figure: Int) -> Int {
   1 + boundaries.count(boundary => boundary <= figure)
 }
 
-fn label(boundaries: [Int], number: Int) -> Text {
+fn Request.label(self, boundaries: [Int], number: Int) -> Text {
   if boundaries.is_empty() { return "Any value" }
-  if number == 1 { return "Under {written(boundaries[0])}" }
-  low = written(boundaries[number - 2])
+  if number == 1 { return "Under {@boundary_text(boundaries[0])}" }
+  low = @boundary_text(boundaries[number - 2])
   if number > boundaries.size {
     "{low} or more"
   } else {
-    "{low} to under {written(boundaries[number - 1])}"
+    "{low} to under {@boundary_text(boundaries[number - 1])}"
   }
+}
+
+// Returns the label of the lowest range that the required boundaries alone leave with no figure.
+fn Request.empty_label(self) -> Text? {
+  required = @required_numbers()
+  filled = @figures().map(figure => band(required, figure))
+  for number in 1..=required.size + 1 {
+    if filled.size > 0 and not filled.has(number) { return @label(required, number) }
+  }
+
+  none
 }
 
 fn Request.legend_rows(self, boundaries: [Int]) -> Rows {
   var rows: Rows = [["Band", "Label", "Regions"]]
   for number in 1..=@band_count {
     size = @figures().count(figure => band(boundaries, figure) == number)
-    rows.push(["{number}", label(boundaries, number), "{size}"])
+    rows.push(["{number}", @label(boundaries, number), "{size}"])
   }
 
   if @values.has(none) {
@@ -137,9 +194,9 @@ fn Request.rounding_rows(self) -> Rows {
   var rows: Rows = [["Region", "Value", "Figure", "Boundary"]]
   for at, value in @values {
     known = value else continue
-    for boundary in Set.of(@required).keys().sorted() {
+    for boundary in @required_numbers() {
       if (known < boundary) != (@figure(known) < boundary) {
-        rows.push(["r{at}", written(known), @figure_text(known), written(boundary)])
+        rows.push(["r{at}", written(known), @figure_text(known), @boundary_text(boundary)])
       }
     }
   }
@@ -154,7 +211,7 @@ fn Request.csv_rows(self, legends: [List<Int>]) -> Rows {
     if value is some(known) {
       bands = legends.map(boundaries => band(boundaries, @figure(known)))
       var row: List<Text> = ["r{at}", @figure_text(known)]
-      for choice, number in bands { row.append(["{number}", label(legends[choice], number)]) }
+      for choice, number in bands { row.append(["{number}", @label(legends[choice], number)]) }
       rows.push(row + [if Set.of(bands).size > 1 { "yes" } else { "no" }])
     } else {
       rows.push(["r{at}", ""] + legends.flat_map(_ => ["", "No data"]) + ["no"])
@@ -186,6 +243,7 @@ fn check_outputs(request: Request) {
   for_map = run_command("{request.arguments()} --csv", input: request.input())
   if request.ways() == 0 {
     expect comparison is CommandResult { exit_code: 1, stdout: "", .. } and for_map == comparison
+    expect comparison.stderr.split('"').get(1) == request.empty_label()
     return
   }
 
@@ -197,7 +255,7 @@ fn check_outputs(request: Request) {
     expect sections[at].starts_with("Legend {letters[at]} (")
     expect cells(sections[at]) == request.legend_rows(boundaries)
     expect cells(sections[at]).all(row => row.last() != "0")
-    expect boundaries.is_sorted() and request.required.all(boundary => boundaries.has(boundary))
+    expect boundaries.is_sorted() and request.required.all(each => boundaries.has(each.number))
   }
 
   groupings = legends.map(boundaries => request.figures().map(figure => band(boundaries, figure)))
