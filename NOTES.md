@@ -1,9 +1,6 @@
 # Notes
 
 ## Open questions about the spec
-- **Should a required boundary keep its trailing zeros?** Rule 5 is taken to be about its value, so
-  `--require 1187.50` is printed as 1,187.5, even beside figures with two places. Labels could
-  instead have the places that were typed, or those of the figures.
 - **Should an average be accepted with all of a float's digits?** It counts toward the limit of 18
   digits below, so `--require 94.28571428571429` is refused if any figure is 10,000 or more, until
   the editor shortens it. Lifting the limit would take integers of any size throughout.
@@ -15,7 +12,7 @@
    contradicts it.
 4. A missing value is never shown as zero or given a band, and a zero is never shown as missing. The
    one exception is `--missing 0`, which shows every zero as missing.
-5. Every boundary that I require is in every legend, exactly as I gave it.
+5. Every boundary that I require is in every legend, with the decimal places that I typed.
 6. I'm told of every region whose color depends on which legend I choose, and of no other.
 
 ## Other rules
@@ -23,6 +20,9 @@
 - A region's printed figure decides its band. A rent of 999.60 that's printed as 1,000 is in the
   band that starts at 1,000.
 - A required boundary is never rounded, even if it has more digits than the figures.
+- A required boundary has its typed places wherever it's printed, refusals included, whatever the
+  precision. One that's given twice is one boundary, with the most places. One with an exponent is
+  written out in the fewest places. It gets commas and a leading zero, like any other number.
 - A request that can't keep the rules is refused, with the reason. No boundary or band is dropped.
 - If any of a legend's boundaries, required or chosen, is printed with a decimal point, those that
   the program chose have as many places as the figures. Otherwise they're whole. Each legend is
@@ -47,7 +47,8 @@
 - Spaces around a cell, a `--missing` mark or a column's name are ignored.
 - NA and N/A match in any case. A `--missing` mark matches exactly, or as a number.
 - A figure or a required boundary has at most 18 digits, counted down to the precision or to the
-  last digit of any required boundary, whichever is finer. A longer one is refused.
+  last digit of any required boundary, whichever is finer. A longer one is refused. Trailing zeros
+  after the point don't count, and don't affect which legends are offered.
 - Regions that round across a required boundary are listed in the comparison, and not in the CSV.
 - The CSV is for mapping tools, so names lose only the spaces around them, and get no spreadsheet
   escapes. The comparison shows a name's control characters as U+FFFD.

@@ -3,15 +3,15 @@ import ./amounts { equals_chain }
 import ./groupings { Obstacle, is_impossible }
 import ./labels { label }
 import ./legend { BandCount, Brief }
-import ./numbers { Number }
 import ./offer { Offer }
 import ./reading { as_read, spells }
 import ./regions { Region }
 import ./scale { Precision, Scale }
+import ./typed { TypedNumber, as_typed }
 
 pub type Atlas {
   pub readonly regions: List<Region>,
-  pub readonly required: List<Number>,  // as the editor gave them
+  pub readonly required: List<TypedNumber>,  // as the editor gave them
   pub readonly scale: Scale,
   pub readonly offer: Offer,
 }
@@ -26,12 +26,14 @@ pub type Atlas {
   claim @scale.are_figures_of(@offer.brief.figures, @regions.map(region => region.value))
 
   // The required boundaries are the editor's, and none is dropped, moved or added.
-  claim @scale.are_exactly(@offer.brief.required, @required)
+  claim @scale.are_exactly(@offer.brief.required, @required.map(typed => typed.number))
 
   // Whichever legend she chooses, each is one of its boundaries.
-  claim every number in @required {
+  claim every typed in @required {
     every choice in @offer.choices {
-      any boundary in choice.legend.boundaries { @scale.amount(boundary).equals(number.amount()) }
+      any boundary in choice.legend.boundaries {
+        @scale.amount(boundary).equals(typed.number.amount())
+      }
     }
   }
 
@@ -42,7 +44,7 @@ pub fn Atlas.new(
   regions: [Region],
   precision: Precision,
   band_count: BandCount,
-  required: [Number],
+  required: [TypedNumber],
 ) -> Atlas {
   claim if succeeds {
     result.regions == regions
@@ -52,35 +54,36 @@ pub fn Atlas.new(
   }
 
   // It's called impossible only if no boundaries would keep the rules for just what she asked.
+  spec asked = required.map(typed => typed.number)
   claim if fails Impossible(_) {
     any Offer.new(brief) failed _ {
       is_impossible(brief)
         and brief.band_count == band_count
-        and Scale(precision, required)
+        and Scale(precision, asked)
           .are_figures_of(brief.figures, regions.map(region => region.value))
-        and Scale(precision, required).are_exactly(brief.required, required)
+        and Scale(precision, asked).are_exactly(brief.required, asked)
     }
   }
 
-  scale = Scale(precision, required)
+  boundaries = required.map(typed => typed.number)
+  scale = Scale(precision, boundaries)
   figures = scale.figures(regions.map(region => region.value))
   offer = Offer(Brief {
     figures,
     band_count,
-    required: scale.exactly(required),
+    required: scale.exactly(boundaries),
   }) catch Obstacle(obstacle) {
-    fail Impossible { reason: explain(obstacle, scale) }
+    fail Impossible { reason: explain(obstacle, scale, required) }
   }
 
   Atlas { regions, required, scale, offer }
 }
 
-fn explain(obstacle: Obstacle, scale: Scale) -> Text {
+fn explain(obstacle: Obstacle, scale: Scale, required: [TypedNumber]) -> Text {
   match obstacle {
     :no_figures => "no region has a value"
     :too_many_required(needed) => "the required boundaries need at least {needed} bands"
-    :nothing_in(band) =>
-      "no printed figure is in \"{label(band, scale)}\", so a required boundary leaves a band empty"
+    :nothing_in(band) => "no printed figure is in \"{label(band, scale, required)}\", so a required boundary leaves a band empty"
     :too_few_figures(distinct) => "the printed figures can fill only {distinct.with_noun("band")}, since equal ones share a band"
   }
 }
@@ -113,11 +116,14 @@ pub spec fn Atlas.is_figure_text(self, text: [u8], region: Int) -> Bool {
 
 // A required boundary usually means something, such as "above average". This returns those that
 // have the region's value on one side and its printed figure on the other, lowest first.
-pub fn Atlas.rounded_across(self, region: Int) -> List<Number> {
+pub fn Atlas.rounded_across(self, region: Int) -> List<TypedNumber> {
   value = @regions[region].value else return []
   figure = @offer.brief.figures[region] else panic("a known value has a figure")
   crossed = @offer.brief.required.filter(
     boundary => value.is_below(@scale.number(boundary)) != (figure < boundary)
   )
-  Set.of(crossed).keys().sorted().map(boundary => @scale.number(boundary))
+  Set.of(crossed)
+    .keys()
+    .sorted()
+    .map(boundary => as_typed(@required, @scale.number(boundary)) else panic("it's required"))
 }

@@ -5,6 +5,7 @@ import ./amounts { Amount, equals_keep_order }
 import ./legend { Band, admits }
 import ./reading { as_read, belongs_under, bounds_in, spells }
 import ./scale { Scale }
+import ./typed { TypedNumber, as_typed }
 
 pub const missing_label = "No data"
 
@@ -16,11 +17,11 @@ pub fn band_number(band: Int?) -> Text {
 }
 
 // Each label says which side its boundaries are on, so no figure can seem to fit two.
-pub fn label(band: Band, scale: Scale) -> Text {
+pub fn label(band: Band, scale: Scale, required: [TypedNumber]) -> Text {
   claim is_label_of(result, band, scale)
 
-  from = band.from.map(boundary => scale.text(boundary))
-  below = band.below.map(boundary => scale.text(boundary))
+  from = band.from.map(boundary => boundary_text(boundary, scale, required))
+  below = band.below.map(boundary => boundary_text(boundary, scale, required))
   proof words_of_labels(from else "", below else "")
   match (from, below) {
     (none, none) => "Any value"
@@ -28,6 +29,12 @@ pub fn label(band: Band, scale: Scale) -> Text {
     (some(low), some(high)) => "{low} to under {high}"
     (some(low), none) => "{low} or more"
   }
+}
+
+fn boundary_text(boundary: Int, scale: Scale, required: [TypedNumber]) -> Text {
+  claim spells(result, scale.amount(boundary))
+
+  as_typed(required, scale.number(boundary)).map(typed => typed.text()) else scale.text(boundary)
 }
 
 // The text reads as this band's bounds.

@@ -6,22 +6,22 @@ import tasks
 import ./atlas { Atlas }
 import ./legend { BandCount }
 import ./map_table
-import ./numbers { Number }
 import ./offer
 import ./regions
 import ./report
 import ./scale { Precision }
+import ./typed { TypedNumber }
 
 // Offers round, honest legends for a shaded map, from a CSV file of regions and values.
 data Options {
   file: cli.FileOrDash,
-  precision: Precision,    // what figures are rounded to when they're printed, such as 0.1, 1 or 10
-  bands: BandCount = 5,    // how many color bands the map has
-  required: List<Number>,  // a boundary that has to appear, such as the national average
-  name: Text?,             // the column of region names, if it isn't the first
-  value: Text?,            // the column of values, if the file has more than two
-  missing: List<Text>,     // a cell that means no data, besides a blank, NA and N/A
-  csv: Bool,               // print each region's figure and bands as CSV, for a mapping tool
+  precision: Precision,  // what figures are rounded to when they're printed, such as 0.1, 1 or 10
+  bands: BandCount = 5,  // how many color bands the map has
+  required: List<TypedNumber>,  // a boundary that has to appear, such as the national average
+  name: Text?,  // the column of region names, if it isn't the first
+  value: Text?,  // the column of values, if the file has more than two
+  missing: List<Text>,  // a cell that means no data, besides a blank, NA and N/A
+  csv: Bool,  // print each region's figure and bands as CSV, for a mapping tool
 }
 
 Options is cli.Cli {
@@ -89,7 +89,7 @@ fn run(options: Options) {
   map = Atlas(places, options.precision, options.bands, options.required) catch e {
     fail match e {
       atlas.Impossible(why) => failure(:impossible, "no legend is possible: {why.reason}")
-      scale.TooManyDigits(number) => failure(:bad_input, "{number}")
+      scale.TooManyDigits(long) => failure(:bad_input, long.explain(options.required))
       scale.WrongRounding(_) => failure(:internal, "the rounding was wrong, so nothing is offered")
       offer.WrongAnswer(_) => failure(:internal, "the search broke a rule, so nothing is offered")
       NoAnswer(_) => failure(:internal, "Python didn't answer")

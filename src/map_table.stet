@@ -63,7 +63,7 @@ fn region_row(map: Atlas, region: Int) -> List<Text> {
     band = choice.legend.band_of[region]
     number = band_number(band)
     wording = if band is some(own) {
-      label(choice.legend.bands[own], map.scale)
+      label(choice.legend.bands[own], map.scale, map.required)
     } else {
       "{missing_label}"
     }

@@ -4,7 +4,6 @@ import ./atlas { Atlas }
 import ./labels { band_number, is_label_of, label, letter, missing_label }
 import ./legend { Band, Legend, admits }
 import ./offer { Choice }
-import ./scale { Scale }
 
 pub fn comparison(map: Atlas) -> Text {
   var sections = List<Text>()
@@ -15,42 +14,46 @@ pub fn comparison(map: Atlas) -> Text {
 }
 
 fn legend_section(map: Atlas, at: Int, choice: Choice) -> Text {
-  rows = [["Band", "Label", "Regions"]] + legend_rows(choice.legend, map.scale)
+  rows = [["Band", "Label", "Regions"]] + legend_rows(choice.legend, map)
   styles = choice.styles.map(style => style.name).join(", ")
   kind = if styles.is_empty() { "runner-up" } else { styles[..] }
   heading = "Legend {letter(at)} ({kind}): fit {choice.fit / 10}.{choice.fit % 10}%"
   "{heading}\n{unicode.format_table(rows, [:right, :left, :right])}"
 }
 
-fn legend_rows(legend: Legend, scale: Scale) -> List<List<Text>> {
+fn legend_rows(legend: Legend, map: Atlas) -> List<List<Text>> {
   // There's a row for each band, in order, and then one that counts the missing values, if any.
   spec unknown = legend.brief.figures.count(figure => figure is none)
   claim result.size == legend.bands.size + Int(unknown > 0)
-  claim every at in 0..legend.bands.size { is_band_row(result[at], legend, at, scale) }
+  claim every at in 0..legend.bands.size { is_band_row(result[at], legend, at, map) }
   claim if unknown > 0 {
     result[legend.bands.size] is ["", "No data", count] and count == decimal_with_commas(unknown)
   }
 
-  var rows = List.filled_by(legend.bands.size, at => band_row(legend, at, scale))
+  var rows = List.filled_by(legend.bands.size, at => band_row(legend, at, map))
   missing = legend.brief.figures.count(figure => figure is none)
   if missing > 0 { rows.push(["", missing_label, missing.with_commas()]) }
   rows
 }
 
-fn band_row(legend: Legend, at: Int, scale: Scale) -> List<Text> {
+fn band_row(legend: Legend, at: Int, map: Atlas) -> List<Text> {
   require 0 <= at < legend.bands.size
-  claim is_band_row(result, legend, at, scale)
+  claim is_band_row(result, legend, at, map)
 
-  [band_number(at), label(legend.bands[at], scale), legend.size_of(at).with_commas()]
+  [
+    band_number(at),
+    label(legend.bands[at], map.scale, map.required),
+    legend.size_of(at).with_commas(),
+  ]
 }
 
 // The row has the band's number, its label, and how many figures fit that label, which isn't zero.
-spec fn is_band_row(row: [Text], legend: Legend, at: Int, scale: Scale) -> Bool {
+spec fn is_band_row(row: [Text], legend: Legend, at: Int, map: Atlas) -> Bool {
   band = legend.bands.get(at) else return false
   size = legend.brief.count_in(band)
   row is [number, wording, count]
     and number == signed_decimal(at + 1)
-    and is_label_of(wording, band, scale)
+    and is_label_of(wording, band, map.scale)
     and count == decimal_with_commas(size)
     and size > 0
 }

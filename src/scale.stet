@@ -3,6 +3,7 @@
 import ./amounts { Amount, equals_chain, magnitude, same_in_units }
 import ./numbers { Number, add_zeros }
 import ./reading { as_read, spells }
+import ./typed { TypedNumber, as_typed }
 
 // The step that figures are rounded to, such as 0.1, 1 or 100.
 pub type Precision = Number
@@ -47,10 +48,9 @@ pub data WrongRounding {}
 
 pub data TooManyDigits { number: Number, unit: Number }
 
-pub TooManyDigits is Shown {
-  fn text(self) -> Text {
-    "{@number} has more than 18 digits when it's counted in steps of {@unit}"
-  }
+pub fn TooManyDigits.explain(self, required: [TypedNumber]) -> Text {
+  quoted = as_typed(required, @number).map(typed => typed.text()) else @number.text()
+  "{quoted} has more than 18 digits when it's counted in steps of {@unit}"
 }
 
 pub fn Scale.new(precision: Precision, required: [Number]) -> Scale {
