@@ -2,7 +2,7 @@
 part proofs/labels
 
 import ./amounts { Amount, equals_keep_order }
-import ./legend { Band, admits }
+import ./legend { Band, Legend, admits }
 import ./reading { as_read, belongs_under, bounds_in, spells }
 import ./scale { Scale }
 import ./typed { TypedNumber, as_typed }
@@ -16,12 +16,23 @@ pub fn band_number(band: Int?) -> Text {
   if band is some(at) { "{at + 1}" } else { "" }
 }
 
+// Returns each band's label. If any boundary shows a decimal point, the chosen ones match the
+// figures.
+pub fn labels_of(legend: Legend, scale: Scale, required: [TypedNumber]) -> List<Text> {
+  claim are_labels_of(result, legend, scale)
+
+  has_point =
+    legend.boundaries.any(boundary => boundary_text(boundary, scale, required, 0).has('.'))
+  chosen_places = if has_point { -scale.step } else { 0 }
+  legend.bands.map(band => label(band, scale, required, chosen_places))
+}
+
 // Each label says which side its boundaries are on, so no figure can seem to fit two.
-pub fn label(band: Band, scale: Scale, required: [TypedNumber]) -> Text {
+pub fn label(band: Band, scale: Scale, required: [TypedNumber], chosen_places: Int = 0) -> Text {
   claim is_label_of(result, band, scale)
 
-  from = band.from.map(boundary => boundary_text(boundary, scale, required))
-  below = band.below.map(boundary => boundary_text(boundary, scale, required))
+  from = band.from.map(boundary => boundary_text(boundary, scale, required, chosen_places))
+  below = band.below.map(boundary => boundary_text(boundary, scale, required, chosen_places))
   proof words_of_labels(from else "", below else "")
   match (from, below) {
     (none, none) => "Any value"
@@ -31,10 +42,16 @@ pub fn label(band: Band, scale: Scale, required: [TypedNumber]) -> Text {
   }
 }
 
-fn boundary_text(boundary: Int, scale: Scale, required: [TypedNumber]) -> Text {
+fn boundary_text(boundary: Int, scale: Scale, required: [TypedNumber], chosen_places: Int) -> Text {
   claim spells(result, scale.amount(boundary))
 
-  as_typed(required, scale.number(boundary)).map(typed => typed.text()) else scale.text(boundary)
+  typed = as_typed(required, scale.number(boundary)) else return scale.text(boundary, chosen_places)
+  typed.text()
+}
+
+pub spec fn are_labels_of(texts: [Text], legend: Legend, scale: Scale) -> Bool {
+  texts.size == legend.bands.size
+    and every at, band in legend.bands { is_label_of(texts[at], band, scale) }
 }
 
 // The text reads as this band's bounds.

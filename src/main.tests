@@ -138,6 +138,87 @@ test "a required boundary's zeros don't count toward the 18 digits" with scenari
   })
 }
 
+test "beside a required boundary with a point, chosen ones have the figures' places"
+    with scenarios {
+  input = "region,rent\nAsh,850.25\nBay,1100\nCam,1187.5\n"
+  expected = """
+    Legend A (balanced, tightest, roundest): fit 100.0%
+    Band  Label                       Regions
+       1  Under 1,000.00                    1
+       2  1,000.00 to under 1,187.50        1
+       3  1,187.50 or more                  1
+
+    There's no other way to group these figures.
+    """
+  with_tool(() => {
+    expect run_command("- -p 0.01 -b 3 -r 1187.50", input: input)
+      == CommandResult { stdout: "{expected}\n" }
+  })
+}
+
+test "if one chosen boundary has a point, they all do" with scenarios {
+  input = "region,rate\nAsh,2.1\nBay,2.6\nCam,3.0\nDee,3.4\nElm,3.7\nFen,3.8\nGap,4.1\n"
+  expected = """
+    Legend A (balanced, tightest, roundest): fit 90.4%
+    Band  Label             Regions
+       1  Under 3.0               2
+       2  3.0 to under 3.5        2
+       3  3.5 or more             3
+
+    Legend B (runner-up): fit 89.2%
+    Band  Label             Regions
+       1  Under 2.5               1
+       2  2.5 to under 3.2        2
+       3  3.2 or more             4
+
+    Legend C (runner-up): fit 87.7%
+    Band  Label             Regions
+       1  Under 3.0               2
+       2  3.0 to under 3.2        1
+       3  3.2 or more             4
+
+    The choice of legend changes the band of 2 regions:
+    Region  Figure  A  B  C
+    Bay        2.6  1  2  1
+    Dee        3.4  2  3  3
+    """
+  with_tool(() => {
+    expect run_command("- -p 0.1 -b 3", input: input) == CommandResult { stdout: "{expected}\n" }
+  })
+}
+
+test "each legend settles its places by itself" with scenarios {
+  input = "region,rate\nAsh,2.6\nBay,3.4\nCam,3.8\nDee,5.2\nElm,NA\n"
+  expected = """
+    region,figure,band_A,label_A,band_B,label_B,band_C,label_C,depends_on_choice
+    Ash,2.6,1,Under 3,1,Under 3.5,1,Under 3.0,no
+    Bay,3.4,2,3 to under 5,1,Under 3.5,2,3.0 to under 3.5,yes
+    Cam,3.8,2,3 to under 5,2,3.5 to under 5.0,3,3.5 or more,yes
+    Dee,5.2,3,5 or more,3,5.0 or more,3,3.5 or more,no
+    Elm,,,No data,,No data,,No data,no
+    """
+  with_tool(() => {
+    expect run_command("- -p 0.1 -b 3 --csv", input: input)
+      == CommandResult { stdout: "{expected}\n" }
+  })
+}
+
+test "required boundaries keep their own places among chosen ones" with scenarios {
+  input = "region,change\nAsh,-0.4\nBay,0\nCam,3\nDee,4.5\nElm,6.2\n"
+  expected = """
+    region,figure,band_A,label_A,depends_on_choice
+    Ash,-0.4,1,Under 0.0,no
+    Bay,0.0,2,0.0 to under 3,no
+    Cam,3.0,3,3 to under 4.5,no
+    Dee,4.5,4,4.5 to under 5.0,no
+    Elm,6.2,5,5.0 or more,no
+    """
+  with_tool(() => {
+    expect run_command("- -p 0.1 -b 5 -r -0.0 -r 3 -r 4.500e0 --csv", input: input)
+      == CommandResult { stdout: "{expected}\n" }
+  })
+}
+
 test "the table has every region, with zero apart from missing" with scenarios {
   expected = """
     region,figure,band_A,label_A,band_B,label_B,band_C,label_C,depends_on_choice

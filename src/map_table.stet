@@ -1,7 +1,9 @@
 // Writes the table that a mapping tool draws the map from.
 import csv
 import ./atlas { Atlas }
-import ./labels { band_number, is_label_of, label, letter, missing_label, reader_agrees }
+import ./labels {
+  are_labels_of, band_number, is_label_of, labels_of, letter, missing_label, reader_agrees,
+}
 import ./legend { Legend }
 import ./reading { belongs_under }
 
@@ -9,6 +11,7 @@ import ./reading { belongs_under }
 pub fn region_table(map: Atlas) -> Text {
   claim is_region_table(result, map)
 
+  wordings = map.offer.choices.map(choice => labels_of(choice.legend, map.scale, map.required))
   var out = csv.Writer.for_programs(',', line_ending: :lf)
   headings = region_headings(map.offer.choices.size)
   out.write_row(headings)
@@ -19,7 +22,7 @@ pub fn region_table(map: Atlas) -> Text {
     invariant rows.size == region + 1 and csv.is_written_table(out.pending_text(), rows, ',', false)
     invariant every done in 0..region { is_region_row(rows[done + 1], map, done) }
 
-    row = region_row(map, region)
+    row = region_row(map, region, wordings)
     spec written = out.pending_text()
     out.write_row(row)
     spec rows = rows + [row]
@@ -51,8 +54,14 @@ fn region_headings(choice_count: Int) -> List<Text> {
   headings
 }
 
-fn region_row(map: Atlas, region: Int) -> List<Text> {
+// `wordings` has each legend's labels.
+fn region_row(map: Atlas, region: Int, wordings: [List<Text>]) -> List<Text> {
   require 0 <= region < map.regions.size
+  proved require wordings.size == map.offer.choices.size
+  proved require every at, choice in map.offer.choices {
+    are_labels_of(wordings[at], choice.legend, map.scale)
+  }
+
   claim is_region_row(result, map, region)
 
   var row: List<Text> = [map.regions[region].name, map.figure_text(region)]
@@ -62,11 +71,7 @@ fn region_row(map: Atlas, region: Int) -> List<Text> {
 
     band = choice.legend.band_of[region]
     number = band_number(band)
-    wording = if band is some(own) {
-      label(choice.legend.bands[own], map.scale, map.required)
-    } else {
-      "{missing_label}"
-    }
+    wording = if band is some(own) { wordings[at][own] } else { "{missing_label}" }
 
     prove are_band_cells(number, wording, figure, choice.legend, region, map) by {
       if band is some(own) and map.offer.brief.figures[region] is some(units) {

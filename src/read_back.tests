@@ -140,15 +140,21 @@ fn band(boundaries: [Int], figure: Int) -> Int {
   1 + boundaries.count(boundary => boundary <= figure)
 }
 
-fn Request.label(self, boundaries: [Int], number: Int) -> Text {
-  if boundaries.is_empty() { return "Any value" }
-  if number == 1 { return "Under {@boundary_text(boundaries[0])}" }
-  low = @boundary_text(boundaries[number - 2])
-  if number > boundaries.size {
-    "{low} or more"
+fn Request.text_in_legend(self, boundaries: [Int], boundary: Int) -> Text {
+  is_chosen = not @required_numbers().has(boundary)
+  if is_chosen and boundaries.any(each => @boundary_text(each).has('.')) {
+    with_places(boundary, fewest_places(@step))
   } else {
-    "{low} to under {@boundary_text(boundaries[number - 1])}"
+    @boundary_text(boundary)
   }
+}
+
+fn Request.label(self, boundaries: [Int], number: Int) -> Text {
+  texts = boundaries.map(boundary => @text_in_legend(boundaries, boundary))
+  if boundaries.is_empty() { return "Any value" }
+  if number == 1 { return "Under {texts[0]}" }
+  low = texts[number - 2]
+  if number > boundaries.size { "{low} or more" } else { "{low} to under {texts[number - 1]}" }
 }
 
 // Returns the label of the lowest range that the required boundaries alone leave with no figure.

@@ -1,7 +1,7 @@
 // Words the legends on offer for an editor to compare.
 import unicode
 import ./atlas { Atlas }
-import ./labels { band_number, is_label_of, label, letter, missing_label }
+import ./labels { band_number, is_label_of, labels_of, letter, missing_label }
 import ./legend { Band, Legend, admits }
 import ./offer { Choice }
 
@@ -30,21 +30,20 @@ fn legend_rows(legend: Legend, map: Atlas) -> List<List<Text>> {
     result[legend.bands.size] is ["", "No data", count] and count == decimal_with_commas(unknown)
   }
 
-  var rows = List.filled_by(legend.bands.size, at => band_row(legend, at, map))
+  wordings = labels_of(legend, map.scale, map.required)
+  var rows = List.filled_by(legend.bands.size, at => band_row(legend, at, wordings[at], map))
   missing = legend.brief.figures.count(figure => figure is none)
   if missing > 0 { rows.push(["", missing_label, missing.with_commas()]) }
   rows
 }
 
-fn band_row(legend: Legend, at: Int, map: Atlas) -> List<Text> {
+fn band_row(legend: Legend, at: Int, wording: Text, map: Atlas) -> List<Text> {
   require 0 <= at < legend.bands.size
-  claim is_band_row(result, legend, at, map)
+  claim if is_label_of(wording, legend.bands[at], map.scale) {
+    is_band_row(result, legend, at, map)
+  }
 
-  [
-    band_number(at),
-    label(legend.bands[at], map.scale, map.required),
-    legend.size_of(at).with_commas(),
-  ]
+  [band_number(at), wording, legend.size_of(at).with_commas()]
 }
 
 // The row has the band's number, its label, and how many figures fit that label, which isn't zero.
