@@ -340,6 +340,16 @@ test "bad input is refused" with scenarios {
   })
 }
 
+test "a long average is blamed for the digits that it adds to a figure" with scenarios {
+  input = "region,density\nAsh,50\nBay,90\nCam,12000\n"
+  with_tool(() => {
+    expect run_command("- -p 1 -b 2 -r 94.28571428571429", input: input) == refusal(
+      2,
+      "the required boundary 94.28571428571429 takes a figure or boundary past 18 digits. Give it with fewer places",
+    )
+  })
+}
+
 test "the options choose the columns and the marks for missing values" with scenarios {
   input = "id,town,rent\n7,Ash,0\n8,Elm,-999.0\n9,Fir,..\n"
   expected = """
