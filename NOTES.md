@@ -1,10 +1,5 @@
 # Notes
 
-## Open questions about the spec
-- **Should an average be accepted with all of a float's digits?** It counts toward the limit of 18
-  digits below, so `--require 94.28571428571429` is refused if any figure is 10,000 or more, until
-  the editor shortens it. Lifting the limit would take integers of any size throughout.
-
 ## Rules that must always hold
 1. Every region with a known value is in exactly one band.
 2. No band is empty.
@@ -49,6 +44,10 @@
 - A figure or a required boundary has at most 18 digits, counted down to the precision or to the
   last digit of any required boundary, whichever is finer. A longer one is refused. Trailing zeros
   after the point don't count, and don't affect which legends are offered.
+- The refusal is about the first figure that's too long, or else the first boundary. If that would
+  fit with the required boundaries' decimal places left off, it quotes the boundary whose last
+  nonzero digit is finest, and of those the first given, and asks for fewer places. Otherwise it
+  quotes the number that's too long.
 - Regions that round across a required boundary are listed in the comparison, and not in the CSV.
 - The CSV is for mapping tools, so names lose only the spaces around them, and get no spreadsheet
   escapes. The comparison shows a name's control characters as U+FFFD.

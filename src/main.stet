@@ -89,7 +89,8 @@ fn run(options: Options) {
   map = Atlas(places, options.precision, options.bands, options.required) catch e {
     fail match e {
       atlas.Impossible(why) => failure(:impossible, "no legend is possible: {why.reason}")
-      scale.TooManyDigits(long) => failure(:bad_input, long.explain(options.required))
+      scale.TooManyDigits(long) =>
+        failure(:bad_input, long.explain(options.precision, options.required))
       scale.WrongRounding(_) => failure(:internal, "the rounding was wrong, so nothing is offered")
       offer.WrongAnswer(_) => failure(:internal, "the search broke a rule, so nothing is offered")
       NoAnswer(_) => failure(:internal, "Python didn't answer")

@@ -350,6 +350,28 @@ test "a long average is blamed for the digits that it adds to a figure" with sce
   })
 }
 
+test "at the edge of 18 digits, the number that has to change is quoted" with scenarios {
+  nines = "999,999,999,999,999,999"
+  too_long = "has more than 18 digits when it's counted in steps of"
+  too_fine = "takes a figure or boundary past 18 digits. Give it with fewer places"
+  cases: List<(Text, Text, Text)> = [
+    ("-p 1 -r 0.50", "{nines}.4", "the required boundary 0.50 {too_fine}"),
+    ("-p 1 -r 0.50", "{nines}.5", "{nines}.5 {too_long} 0.1"),
+    ("-p 1 -r 0.5", "9{nines.replace(",", "")}9.5", "99,{nines}.5 {too_long} 0.1"),
+    ("-p 1 -r {nines}.5", "0", "the required boundary {nines}.5 {too_fine}"),
+    ("-p 1 -r 1e-18", "1", "the required boundary 0.000000000000000001 {too_fine}"),
+
+    // Here the precision is at fault, or a boundary that has no decimal places.
+    ("-p 1e-19 -r 0.5", "0", "0.5 {too_long} 0.0000000000000000001"),
+    ("-p 1000 -r 5", "1e18", "1,000,000,000,000,000,000 {too_long} 1"),
+  ]
+  with_tool(() => {
+    for (options, value, message) in cases {
+      expect run_command("- {options}", input: "a,b\nAsh,\"{value}\"\n") == refusal(2, message)
+    }
+  })
+}
+
 test "the options choose the columns and the marks for missing values" with scenarios {
   input = "id,town,rent\n7,Ash,0\n8,Elm,-999.0\n9,Fir,..\n"
   expected = """

@@ -59,9 +59,15 @@ pub fn Number.is_below(self, other: Number) -> Bool {
   if @is_negative { other.is_nearer_zero(self) } else { @is_nearer_zero(other) }
 }
 
-fn Number.is_nearer_zero(self, other: Number) -> Bool {
+pub fn Number.is_nearer_zero(self, other: Number) -> Bool {
   if @is_zero() or other.is_zero() { return not other.is_zero() }
   (@digits.size + @exponent, @digits[..]) < (other.digits.size + other.exponent, other.digits[..])
+}
+
+// Leaves off the digits after the point.
+pub fn Number.whole_part(self) -> Number {
+  if @exponent >= 0 { return self }
+  Number(@is_negative, @digits[..max(@digits.size + @exponent, 0)], 0)
 }
 
 // Rounds to a multiple of 10^`step`, and returns how many steps that is, if an Int can hold it.

@@ -46,11 +46,31 @@ pub port Rounding {
 // Python's answer had a wrong figure, or too few or too many.
 pub data WrongRounding {}
 
-pub data TooManyDigits { number: Number, unit: Number }
+// The number is too long when it's rounded to 10^`step` and counted in units of 10^`unit`.
+pub data TooManyDigits { number: Number, step: Int, unit: Int }
 
-pub fn TooManyDigits.explain(self, required: [TypedNumber]) -> Text {
-  quoted = as_typed(required, @number).map(typed => typed.text()) else @number.text()
-  "{quoted} has more than 18 digits when it's counted in steps of {@unit}"
+// Blames the finest required boundary if the number would fit without their decimal places.
+pub fn TooManyDigits.explain(self, precision: Precision, required: [TypedNumber]) -> Text {
+  without_places = Scale(precision, required.map(typed => typed.number.whole_part()))
+  if not @would_fit(without_places.unit) {
+    unit = Number.of_units(1, @unit)
+    return "{quoted(@number, required)} has more than 18 digits when it's counted in steps of {unit}"
+  }
+
+  finest = required.first_where(typed => typed.number.exponent == @unit)
+    else panic("only a required boundary makes the unit smaller")
+  boundary = quoted(finest.number, required)
+  "the required boundary {boundary} takes a figure or boundary past 18 digits. Give it with fewer places"
+}
+
+fn TooManyDigits.would_fit(self, unit: Int) -> Bool {
+  limit = Number.of_units(too_many_units, unit)
+  if @number.exponent >= @step { return @number.is_nearer_zero(limit) }
+  @number.steps(@step) is some(steps) and Number.of_units(steps, @step).is_nearer_zero(limit)
+}
+
+fn quoted(number: Number, required: [TypedNumber]) -> Text {
+  as_typed(required, number).map(typed => typed.text()) else number.text()
 }
 
 pub fn Scale.new(precision: Precision, required: [Number]) -> Scale {
@@ -127,7 +147,7 @@ fn Scale.count_units(self, numbers: [Number], step: Int) -> List<Int> {
   var units = List<Int>()
   for at, number in numbers {
     if not @is_right_count(counts[at], number, step) { fail WrongRounding {} }
-    units.push(counts[at] else fail TooManyDigits { number, unit: Number.of_units(1, @unit) })
+    units.push(counts[at] else fail TooManyDigits { number, step, unit: @unit })
   }
 
   units
