@@ -1,11 +1,12 @@
 // Words the names of legends and bands.
 part proofs/labels
 
-import ./amounts { Amount, equals_keep_order }
+import ./amounts { Amount, equals_chain, equals_keep_order }
 import ./legend { Band, Legend, admits }
+import ./numbers { same_amount_same_number }
 import ./reading { as_read, belongs_under, bounds_in, spells }
 import ./scale { Scale }
-import ./typed { TypedNumber, as_typed }
+import ./typed { TypedNumber, as_typed, has_typed_places }
 
 pub const missing_label = "No data"
 
@@ -19,7 +20,7 @@ pub fn band_number(band: Int?) -> Text {
 // Returns each band's label. If any boundary shows a decimal point, the chosen ones match the
 // figures.
 pub fn labels_of(legend: Legend, scale: Scale, required: [TypedNumber]) -> List<Text> {
-  claim are_labels_of(result, legend, scale)
+  claim are_labels_of(result, legend, scale, required)
 
   has_point =
     legend.boundaries.any(boundary => boundary_text(boundary, scale, required, 0).has('.'))
@@ -29,7 +30,7 @@ pub fn labels_of(legend: Legend, scale: Scale, required: [TypedNumber]) -> List<
 
 // Each label says which side its boundaries are on, so no figure can seem to fit two.
 pub fn label(band: Band, scale: Scale, required: [TypedNumber], chosen_places: Int = 0) -> Text {
-  claim is_label_of(result, band, scale)
+  claim is_label_of(result, band, scale, required)
 
   from = band.from.map(boundary => boundary_text(boundary, scale, required, chosen_places))
   below = band.below.map(boundary => boundary_text(boundary, scale, required, chosen_places))
@@ -43,27 +44,53 @@ pub fn label(band: Band, scale: Scale, required: [TypedNumber], chosen_places: I
 }
 
 fn boundary_text(boundary: Int, scale: Scale, required: [TypedNumber], chosen_places: Int) -> Text {
-  claim spells(result, scale.amount(boundary))
+  claim not result.has(' ') and is_bound(as_read(result), boundary, scale, required)
 
-  typed = as_typed(required, scale.number(boundary)) else return scale.text(boundary, chosen_places)
-  typed.text()
+  number = scale.number(boundary)
+  text =
+    as_typed(required, number).map(typed => typed.text()) else scale.text(boundary, chosen_places)
+  prove is_bound(as_read(text), boundary, scale, required) by {
+    if as_read(text) is some(seen) {
+      if seen.equals(number.amount()) {
+        equals_chain(seen, number.amount(), scale.amount(boundary))
+      } else {
+        equals_chain(seen, scale.amount(boundary), number.amount())
+      }
+
+      prove every typed in required {
+        if typed.number.amount().equals(seen) { typed.number == number }
+      } by {
+        equals_chain(typed.number.amount(), seen, number.amount())
+        same_amount_same_number(typed.number, number)
+      }
+    }
+  }
+
+  text
 }
 
-pub spec fn are_labels_of(texts: [Text], legend: Legend, scale: Scale) -> Bool {
+pub spec fn are_labels_of(
+  texts: [Text],
+  legend: Legend,
+  scale: Scale,
+  required: [TypedNumber],
+) -> Bool {
   texts.size == legend.bands.size
-    and every at, band in legend.bands { is_label_of(texts[at], band, scale) }
+    and every at, band in legend.bands { is_label_of(texts[at], band, scale, required) }
 }
 
-// The text reads as this band's bounds.
-pub spec fn is_label_of(text: [u8], band: Band, scale: Scale) -> Bool {
+// The text reads as this band's bounds, and shows a required one with its typed places.
+pub spec fn is_label_of(text: [u8], band: Band, scale: Scale, required: [TypedNumber]) -> Bool {
   bounds_in(text) is some(bounds)
-    and is_bound(bounds.from, band.from, scale)
-    and is_bound(bounds.below, band.below, scale)
+    and is_bound(bounds.from, band.from, scale, required)
+    and is_bound(bounds.below, band.below, scale, required)
 }
 
-spec fn is_bound(seen: Amount?, boundary: Int?, scale: Scale) -> Bool {
+spec fn is_bound(seen: Amount?, boundary: Int?, scale: Scale, required: [TypedNumber]) -> Bool {
   match boundary {
-    some(units) => seen is some(amount) and amount.equals(scale.amount(units))
+    some(units) => seen is some(amount)
+      and amount.equals(scale.amount(units))
+      and has_typed_places(amount, required)
     none => seen is none
   }
 }
@@ -76,8 +103,9 @@ pub proof fn reader_agrees(
   label_text: [u8],
   band: Band,
   scale: Scale,
+  required: [TypedNumber],
 ) {
-  require spells(figure_text, scale.amount(figure)), is_label_of(label_text, band, scale)
+  require spells(figure_text, scale.amount(figure)), is_label_of(label_text, band, scale, required)
   claim belongs_under(figure_text, label_text) == admits(band, figure)
 
   if as_read(figure_text) is some(seen) and bounds_in(label_text) is some(bounds) {

@@ -59,7 +59,7 @@ fn region_row(map: Atlas, region: Int, wordings: [List<Text>]) -> List<Text> {
   require 0 <= region < map.regions.size
   proved require wordings.size == map.offer.choices.size
   proved require every at, choice in map.offer.choices {
-    are_labels_of(wordings[at], choice.legend, map.scale)
+    are_labels_of(wordings[at], choice.legend, map.scale, map.required)
   }
 
   claim is_region_row(result, map, region)
@@ -75,7 +75,7 @@ fn region_row(map: Atlas, region: Int, wordings: [List<Text>]) -> List<Text> {
 
     prove are_band_cells(number, wording, figure, choice.legend, region, map) by {
       if band is some(own) and map.offer.brief.figures[region] is some(units) {
-        reader_agrees(figure, units, wording, choice.legend.bands[own], map.scale)
+        reader_agrees(figure, units, wording, choice.legend.bands[own], map.scale, map.required)
       }
     }
 
@@ -115,6 +115,6 @@ spec fn are_band_cells(
   if not 0 <= region < legend.band_of.size { return false }
   band = legend.band_of[region] else return number == "" and wording == "No data"
   number == signed_decimal(band + 1)
-    and is_label_of(wording, legend.bands[band], map.scale)
+    and is_label_of(wording, legend.bands[band], map.scale, map.required)
     and belongs_under(figure, wording)
 }

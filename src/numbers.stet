@@ -22,6 +22,7 @@ fn Number.new(is_negative: Bool, digits: Str, exponent: Int) -> Number {
   proved require are_digits(digits)
   claim result.amount()
     .equals(Amount { count: signed(is_negative, value_of_digits(digits, 10)), exponent })
+  claim result.is_zero() or result.exponent >= exponent
 
   significant = digits.trim_chars("0")
   proof trimmed_value(digits)
@@ -117,6 +118,7 @@ pub fn add_zeros(count: Int, zeros: Int) -> Int? {
 // Prints every digit, with commas between the thousands and at least `min_places` decimal places.
 pub fn Number.with_places(self, min_places: Int) -> Text {
   claim spells(result, @amount())
+  claim as_read(result) is some(seen) and -seen.exponent == max(max(min_places, -@exponent), 0)
 
   places = max(max(min_places, -@exponent), 0)
   digits = padded(@digits, @exponent + places, places + 1)
@@ -174,7 +176,9 @@ pub Number is FromText {
   // Reads a number such as 950, -0.5, 1,187.43 or 1.2e-05.
   fn read(text: Str) -> Number? {
     // One with no plus sign, exponent or bare point (as in -.5) is read as a reader would.
-    claim if result is some(number) and as_read(text) is some(seen) { number.amount().equals(seen) }
+    claim if result is some(number) and as_read(text) is some(seen) {
+      number.amount().equals(seen) and number.exponent >= seen.exponent
+    }
 
     proof plain_parts(text)
     lower = text.lower_ascii()

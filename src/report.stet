@@ -39,7 +39,7 @@ fn legend_rows(legend: Legend, map: Atlas) -> List<List<Text>> {
 
 fn band_row(legend: Legend, at: Int, wording: Text, map: Atlas) -> List<Text> {
   require 0 <= at < legend.bands.size
-  claim if is_label_of(wording, legend.bands[at], map.scale) {
+  claim if is_label_of(wording, legend.bands[at], map.scale, map.required) {
     is_band_row(result, legend, at, map)
   }
 
@@ -52,7 +52,7 @@ spec fn is_band_row(row: [Text], legend: Legend, at: Int, map: Atlas) -> Bool {
   size = legend.brief.count_in(band)
   row is [number, wording, count]
     and number == signed_decimal(at + 1)
-    and is_label_of(wording, band, map.scale)
+    and is_label_of(wording, band, map.scale, map.required)
     and count == decimal_with_commas(size)
     and size > 0
 }

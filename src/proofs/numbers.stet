@@ -93,7 +93,7 @@ proof fn digits_are_chars(digits: [u8]) {
   claim digits.char_count() == digits.size
 }
 
-proof fn plain_parts(text: [u8]) {
+pub proof fn plain_parts(text: [u8]) {
   spec unsigned = text[Int(text.first() == '-')..]
   spec whole = unsigned.cut('.').0
   spec fraction = unsigned.cut('.').1 else []
@@ -112,4 +112,23 @@ proof fn plain_parts(text: [u8]) {
 
 proof fn commas_removed(text: [u8]) {
   claim text.replace(",", "") == text.filter(byte => byte != ',')
+}
+
+// Only one Number has each value.
+pub proof fn same_amount_same_number(a: Number, b: Number) {
+  require a.amount().equals(b.amount())
+  claim a == b
+
+  ends_in_no_zero(a)
+  ends_in_no_zero(b)
+  one_decimal(a.digits)
+  one_decimal(b.digits)
+  prove a.exponent == b.exponent by {
+    if a.exponent > b.exponent { power_of_sum(10, a.exponent - b.exponent - 1, 1) }
+    if b.exponent > a.exponent { power_of_sum(10, b.exponent - a.exponent - 1, 1) }
+  }
+}
+
+proof fn ends_in_no_zero(number: Number) {
+  claim number.is_zero() or number.amount().count % 10 != 0
 }
