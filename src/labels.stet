@@ -51,12 +51,14 @@ fn boundary_text(boundary: Int, scale: Scale, required: [TypedNumber], chosen_pl
     as_typed(required, number).map(typed => typed.text()) else scale.text(boundary, chosen_places)
   prove is_bound(as_read(text), boundary, scale, required) by {
     if as_read(text) is some(seen) {
+      // The text was printed from one of these two equal amounts, so it reads as both.
       if seen.equals(number.amount()) {
         equals_chain(seen, number.amount(), scale.amount(boundary))
       } else {
         equals_chain(seen, scale.amount(boundary), number.amount())
       }
 
+      // A required boundary with this value is this very Number, so as_typed didn't miss it.
       prove every typed in required {
         if typed.number.amount().equals(seen) { typed.number == number }
       } by {

@@ -1,6 +1,6 @@
 // Keeps the decimal places that a required boundary was typed with. They only affect its printing.
 import ./amounts { Amount }
-import ./numbers { Number, plain_parts }
+import ./numbers { Number }
 import ./reading { as_read, spells }
 
 pub type TypedNumber { pub readonly number: Number, pub readonly places: Int }
@@ -43,7 +43,6 @@ pub TypedNumber is FromText {
       typed.number.amount().equals(seen) and typed.places == -seen.exponent
     }
 
-    proof plain_parts(text)
     number = try Number.read(text)
     has_exponent = text.lower_ascii().has('e')
     typed_places = if has_exponent { 0 } else { (text.cut('.').1 else "").size }

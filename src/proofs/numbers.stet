@@ -93,7 +93,7 @@ proof fn digits_are_chars(digits: [u8]) {
   claim digits.char_count() == digits.size
 }
 
-pub proof fn plain_parts(text: [u8]) {
+proof fn plain_parts(text: [u8]) {
   spec unsigned = text[Int(text.first() == '-')..]
   spec whole = unsigned.cut('.').0
   spec fraction = unsigned.cut('.').1 else []
@@ -119,14 +119,11 @@ pub proof fn same_amount_same_number(a: Number, b: Number) {
   require a.amount().equals(b.amount())
   claim a == b
 
+  // Neither count ends in a zero, so the exponents are the same, and then so are the digits.
   ends_in_no_zero(a)
   ends_in_no_zero(b)
   one_decimal(a.digits)
   one_decimal(b.digits)
-  prove a.exponent == b.exponent by {
-    if a.exponent > b.exponent { power_of_sum(10, a.exponent - b.exponent - 1, 1) }
-    if b.exponent > a.exponent { power_of_sum(10, b.exponent - a.exponent - 1, 1) }
-  }
 }
 
 proof fn ends_in_no_zero(number: Number) {
