@@ -39,10 +39,13 @@ legend. Color the regions by those bands, since an unrounded value may be across
 |-|-|
 | `-p`, `--precision STEP` | What figures are rounded to: a power of ten, such as 0.1, 1 or 10. Required. |
 | `-b`, `--bands N` | How many bands the map has. The default is 5. |
-| `-r`, `--require BOUNDARY` | A boundary that has to appear. Can be repeated. |
+| `-r`, `--require BOUNDARY` | A boundary that has to appear, with the decimal places that you type. Can be repeated. |
 | `--name COLUMN` | The column of region names, if it isn't the first. |
 | `--value COLUMN` | The column of values, if the file has more than two or its heading isn't a word. |
 | `--missing MARK` | A cell that means no data, besides a blank, NA and N/A. Can be repeated. |
+
+If any of a legend's boundaries shows a decimal point, those that the program chose get as many
+places as the figures, as in "3.0 to under 3.5". Otherwise they stay whole, as in "3 to under 5".
 
 The file has to start with headings. Without them, a first region whose value has a word in it, as
 in `Ash,withheld`, is taken for headings and left out.
@@ -94,6 +97,8 @@ In what's printed:
 
 - A figure reads as the rounded value, and a label as its band's bounds. So a reader who compares
   the two texts puts the figure in the same band as the program. src/reading.stet says how they read.
+- A band's label shows a required boundary with just the places that it was read with, or the most
+  of them if you gave it twice.
 - The CSV has one row for each region, in order. The row has its name, its figure, its band's number
   and label in each legend, and "yes" just when two legends give it different bands. A missing value
   has no figure or number, and the label "No data". This proof goes as far as standard output.
@@ -105,15 +110,18 @@ In what's printed:
 In what's read, a blank cell or a `--missing` mark never becomes a number, and nor does a number
 that equals a mark. A number is missing only if you marked it. A cell that isn't a number, a
 blank, a mark, NA or N/A is refused. A number is read exactly if it's accepted, has no exponent, and
-starts with a digit or with a minus sign and a digit.
+starts with a digit or with a minus sign and a digit. A required boundary of that form is also read
+with the places that you typed.
 
 ## What's only tested
 - **Reading:** the options, finding the file's rows and columns, which spellings of a number are
-  accepted, and numbers with a plus sign, an exponent or no digit before the point.
+  accepted, and numbers with a plus sign, an exponent or no digit before the point, including
+  their places.
 - **The search:** that it finds legends whenever any exist, and that they're the best of their
   styles, are compared with trying every legend on small inputs.
 - **The rest of the printing:** putting the comparison's rows into tables, the headings of both
-  outputs, a figure's commas and number of places, and the list of regions that round across a
-  required boundary. On drawn requests, a test works out every cell of both outputs from the printed
-  boundaries alone.
-- **The exit codes and messages,** including which reason is given for an impossible request.
+  outputs, commas, the number of places in a figure or a chosen boundary, and the list of regions
+  that round across a required boundary. On drawn requests, a test works out every cell of both
+  outputs from the printed boundaries' values alone.
+- **The exit codes and messages,** including which reason is given for an impossible request, how a
+  boundary is quoted, and which number is blamed for passing the limit of 18 digits.
