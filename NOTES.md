@@ -9,6 +9,10 @@
    one exception is `--missing 0`, which shows every zero as missing.
 5. Every boundary that I require is in every legend, with the decimal places that I typed.
 6. I'm told of every region whose color depends on which legend I choose, and of no other.
+7. Every band of every legend has at least my minimum of regions, and at most my maximum unless all
+   its figures are equal.
+8. A request is called impossible, or given fewer than three legends, only if no other grouping keeps
+   the rules and my limits.
 
 ## Other rules
 - A legend's band counts are how many regions each band has.
@@ -30,6 +34,16 @@
   largest step in the series 1, 5, 10, 50 and so on, so 5,000 is chosen over 3,000. When different
   groupings are compared, any two boundaries with one significant digit are equally round.
 - No two legends group the regions in the same way, so fewer than three are offered if fewer exist.
+- A limit's count is digits alone, and its share is digits with at most one point, and then %. Either
+  may be of any length, and have leading zeros. Neither has a sign, commas or an exponent.
+- With a limit, the comparison starts with the limits that I gave, as counts, even if they're more
+  than there are regions. Then it names each figure that more regions share than the maximum, lowest
+  first. The CSV has no such lines.
+- With any limit, even one that rules nothing out, a single legend is said to be the only way "within
+  the limits".
+- A request that's impossible without limits is refused for that reason. Otherwise the minimum is
+  blamed if it can't be kept alone, with the largest that could. Otherwise the maximum is, with the
+  smallest that can be kept along with my minimum. A minimum above the maximum isn't a bad option.
 - A fit is rounded down, so 100.0% means that each band has only one figure.
 - The file is UTF-8, separated by commas, and starts with headings. Blank rows are skipped. A blank
   or repeated name, or a value that's neither a number nor marked as missing, stops the run. So does a
