@@ -443,7 +443,14 @@ test "if the rounding is wrong, nothing is printed and the exit code is 3" with 
 data CrashingSearch {}
 
 CrashingSearch is Search {
-  fn propose(self, _figures: [Int], _band_count: Int, _required: [Int]) -> Search.propose {
+  fn propose(
+    self,
+    _figures: [Int],
+    _band_count: Int,
+    _required: [Int],
+    _min_regions: Int,
+    _max_regions: Int,
+  ) -> Search.propose {
     panic("Python's process ended")
   }
 }

@@ -41,8 +41,13 @@ pub fn Offer.new(brief: Brief) -> Offer {
   claim if fails Obstacle(_) { is_impossible(brief) }
 
   if find_obstacle(brief) is some(obstacle) { fail obstacle }
-  :ok(proposals) = Search.propose(brief.known_figures(), brief.band_count, brief.required)
-    else fail NoAnswer {}
+  :ok(proposals) = Search.propose(
+    brief.known_figures(),
+    brief.band_count,
+    brief.required,
+    1,
+    Int.max_value(),
+  ) else fail NoAnswer {}
 
   var choices = List<Choice>()
   for proposal in proposals {

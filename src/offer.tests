@@ -61,8 +61,13 @@ test "legends that group the regions alike aren't offered" {
 
 // Has the next search give Python's real answer to this brief, after `spoil` has changed it.
 fn answer_wrongly(asked: Brief, spoil: fn(edit List<Proposal>)) {
-  :ok(found) = Search.propose(asked.known_figures(), asked.band_count, asked.required)
-    else panic("Python answers")
+  :ok(found) = Search.propose(
+    asked.known_figures(),
+    asked.band_count,
+    asked.required,
+    1,
+    Int.max_value(),
+  ) else panic("Python answers")
   var proposals = found
   spoil(edit proposals)
   Search.propose.answer_next(:ok(proposals))

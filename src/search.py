@@ -7,7 +7,7 @@ one boundary worth trying: a required one, or else the roundest.
 A legend's spread is the sum of each figure's squared distance from its band's mean. Its cost is
 its spread, plus a price for each point of its boundaries' roughness.
 """
-from bisect import bisect_left
+from bisect import bisect_left, bisect_right
 from collections import Counter
 from fractions import Fraction
 from heapq import heappop, heappush
@@ -40,9 +40,9 @@ def roughness(boundary):
 
 
 class Groupings:
-    """The ways to cut some figures into a number of bands, keeping the required boundaries."""
+    """The ways to cut some figures into a number of bands, keeping the required boundaries and limits."""
 
-    def __init__(self, figures, band_count, required):
+    def __init__(self, figures, band_count, required, min_regions, max_regions):
         tally = sorted(Counter(figures).items())
         distinct = [figure for figure, _ in tally]
         self.band_count = band_count
@@ -56,6 +56,14 @@ class Groupings:
         self.required_cuts = set(required_at)
         self.boundary_at = roundest_at | required_at
         self.roughness_at = {cut: roughness(boundary) for cut, boundary in self.boundary_at.items()}
+
+        # For each end, the limits let a band start from first_start up to, but not at, stop_start.
+        # A band of one figure may pass the maximum.
+        self.stop_start = [bisect_right(self.counts, count - min_regions) for count in self.counts]
+        self.first_start = [
+            min(bisect_left(self.counts, count - max_regions), end - 1)
+            for end, count in enumerate(self.counts)
+        ]
 
     def spread(self, cuts):
         return self.sum_of_squares - sum(
@@ -97,12 +105,14 @@ class Groupings:
         return tuple(reversed(cuts[1:]))
 
     def best_starts(self, costs, starts, ends):
-        """Yields each end, with the best start for a band that ends there and the cost so far.
+        """Yields each end that a band can have, with that band's best start and the cost so far.
 
         A later end never has an earlier best start, so solving the middle end splits the starts
         between the two halves. That takes n log n steps, where trying every pair would take n².
+        It holds within the limits too, since a later end never has an earlier first or last start.
         """
         counts, sums = self.counts, self.sums
+        first_start, stop_start = self.first_start, self.stop_start
         options = [(*costs[start].as_integer_ratio(), counts[start], sums[start]) for start in starts]
         pending = [(ends, 0, len(starts))]
         while pending:
@@ -111,11 +121,17 @@ class Groupings:
                 continue
             middle = len(some_ends) // 2
             end = some_ends[middle]
+            low = bisect_left(starts, first_start[end], first, stop)
+            high = bisect_left(starts, stop_start[end], first, stop)
+            if low >= high:  # No band can end here, but the limits still split the starts.
+                pending.append((some_ends[:middle], first, high))
+                pending.append((some_ends[middle + 1 :], low, stop))
+                continue
 
             # A band adds -total²/count. Reducing each candidate to a Fraction would take most of
             # the run's time, so they're compared by cross-multiplying, starting from infinity.
             best, best_top, best_bottom = None, 1, 0
-            for at in range(first, bisect_left(starts, end, first, stop)):
+            for at in range(low, high):
                 top, bottom, count_before, sum_before = options[at]
                 count, total = counts[end] - count_before, sums[end] - sum_before
                 top, bottom = top * count - total * total * bottom, bottom * count
@@ -153,8 +169,10 @@ class Groupings:
         return Proposal([self.boundary_at[cut] for cut in cuts], styles, int(1000 * fit))
 
 
-def propose(figures: list[int], band_count: int, required: list[int]) -> list[Proposal]:
-    groupings = Groupings(figures, band_count, required)
+def propose(
+    figures: list[int], band_count: int, required: list[int], min_regions: int, max_regions: int
+) -> list[Proposal]:
+    groupings = Groupings(figures, band_count, required, min_regions, max_regions)
     tightest = groupings.cheapest(price=0)
     full_price = groupings.spread(tightest) / max(band_count - 1, 1)
     balanced = groupings.cheapest(full_price * BALANCED_WEIGHT)

@@ -13,7 +13,13 @@ pub data Proposal {
 
 pub port Search {
   // Returns three legends that each group the figures differently, or as many as there are, with
-  // the balanced one first. The caller makes sure that one exists.
-  propose(figures: [Int], band_count: Int, required: [Int]) readonly within forever
-    -> List<Proposal>
+  // the balanced one first. The caller makes sure that one exists. Only legends that keep the
+  // limits count, and a band whose figures are all equal may pass `max_regions`.
+  propose(
+    figures: [Int],
+    band_count: Int,
+    required: [Int],
+    min_regions: Int,
+    max_regions: Int,
+  ) readonly within forever -> List<Proposal>
 }

@@ -1,8 +1,15 @@
 // These tests call the real Python, and compare it with a model that tries every legend.
 import random
 
-fn proposals(figures: [Int], band_count: Int, required: [Int] = []) -> List<Proposal> {
-  :ok(found) = Search.propose(figures, band_count, required) else panic("Python answers")
+fn proposals(
+  figures: [Int],
+  band_count: Int,
+  required: [Int] = [],
+  min_regions: Int = 1,
+  max_regions: Int = Int.max_value(),
+) -> List<Proposal> {
+  :ok(found) = Search.propose(figures, band_count, required, min_regions, max_regions)
+    else panic("Python answers")
   found
 }
 
@@ -80,11 +87,11 @@ fn cost(figures: [Int], boundaries: [Int], least_spread: Int, style: Style) -> I
     + style.tenths() * least_spread * boundaries.sum(boundary => roughness(boundary))
 }
 
-test "each style's legend costs the least, and runners-up are the next best" (seed: u64) {
-  var rng = random.new(seed)
+// Returns figures, a number of bands and required boundaries, for which a legend exists.
+fn draw_request(edit rng: random.Rng, size: Int) -> (List<Int>, Int, List<Int>) {
   width = [6, 40, 400][rng.below(3)]
   lowest = [-20, 0, 980][rng.below(3)]
-  figures = List.filled_by(1 + rng.below(12), _ => lowest + rng.below(width))
+  figures = List.filled_by(size, _ => lowest + rng.below(width))
 
   // Any legend's boundaries can be required, wherever they are in their gaps.
   distinct = Set.of(figures).keys().sorted()
@@ -95,11 +102,41 @@ test "each style's legend costs the least, and runners-up are the next best" (se
     }
   }
 
-  band_count = required.size + 1 + rng.below(distinct.size - required.size)
-  legends = every_legend(figures, band_count, required)
-  least_spread = legends.map(legend => spread(figures, legend)).min() else panic("one exists")
-  found = proposals(figures, band_count, required)
+  (figures, required.size + 1 + rng.below(distinct.size - required.size), required)
+}
 
+test "each style's legend costs the least, and runners-up are the next best" (seed: u64) {
+  var rng = random.new(seed)
+  size = 1 + rng.below(12)
+  (figures, band_count, required) = draw_request(edit rng, size)
+  legends = every_legend(figures, band_count, required)
+  check_best(proposals(figures, band_count, required), legends, figures, required)
+}
+
+fn keeps_limits(figures: [Int], boundaries: [Int], least: Int, most: Int) -> Bool {
+  figures
+    .group_by(figure => boundaries.count(boundary => boundary <= figure))
+    .all((_, band) => band.size >= least and (band.size <= most or band.min() == band.max()))
+}
+
+test "only the legends that keep the limits compete, whatever the limits are" (seed: u64) {
+  var rng = random.new(seed)
+  (figures, band_count, required) = draw_request(edit rng, 12)
+  unlimited = every_legend(figures, band_count, required)
+  for least in 1..=12 / band_count {
+    for most in 1..=13 - band_count {
+      legends = unlimited.filter(legend => keeps_limits(figures, legend, least, most))
+      if legends.is_empty() { continue }
+      found = proposals(figures, band_count, required, least, most)
+      expect found.all(proposal => keeps_limits(figures, proposal.boundaries, least, most))
+      check_best(found, legends, figures, required)
+    }
+  }
+}
+
+// Checks that what was found is the best of these legends.
+fn check_best(found: [Proposal], legends: [List<Int>], figures: [Int], required: [Int]) {
+  least_spread = legends.map(legend => spread(figures, legend)).min() else panic("one exists")
   for style in Style.all {
     [best] = found.filter(proposal => proposal.styles.has(style)) else panic("one has each style")
     expect cost(figures, best.boundaries, least_spread, style)
@@ -117,7 +154,7 @@ test "each style's legend costs the least, and runners-up are the next best" (se
 
   whole = spread(figures, [])
   for proposal in found {
-    expect proposal.boundaries.size == band_count - 1
+    expect proposal.boundaries.size == legends[0].size
     expect required.all(boundary => proposal.boundaries.has(boundary))
     explained = whole - spread(figures, proposal.boundaries)
     expect proposal.fit == if whole == 0 { 1000 } else { 1000 * explained / whole }
