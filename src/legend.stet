@@ -5,8 +5,16 @@
 
 pub type BandCount = Int where it >= 1
 
+// How many regions a band may have. The defaults rule nothing out.
+pub data Limits { min_regions: Int = 1, max_regions: Int = Int.max_value() }
+
 // What the editor asks for. `figures` has each region's printed figure, or none if it's missing.
-pub data Brief { figures: List<Int?>, band_count: BandCount, required: List<Int> }
+pub data Brief {
+  figures: List<Int?>,
+  band_count: BandCount,
+  required: List<Int>,
+  limits: Limits = Limits {},
+}
 
 pub fn Brief.known_figures(self) -> List<Int> { @figures.filter_map(figure => figure) }
 
@@ -55,6 +63,20 @@ pub type Legend {
   // No band is empty.
   claim every at in 0..@bands.size { @band_of.has(at) }
 
+  // No color has fewer regions than the minimum.
+  claim every at in 0..@bands.size {
+    @band_of.count(band => band == at) >= @brief.limits.min_regions
+  }
+
+  // Regions with different figures never share a color that has more than the maximum.
+  claim every a, a_band in @band_of {
+    every b, b_band in @band_of {
+      if a_band == b_band and @brief.figures[a] != @brief.figures[b] {
+        @band_of.count(band => band == a_band) <= @brief.limits.max_regions
+      }
+    }
+  }
+
   // At each required boundary, one band ends and the next begins.
   claim every boundary in @brief.required {
     any at in 1..@bands.size {
@@ -72,8 +94,12 @@ pub type Legend {
     }
   }
 
+pub spec fn band_at(boundaries: [Int], band: Int) -> Band {
+  Band { from: boundaries.get(band - 1), below: boundaries.get(band) }
+}
+
 pub spec fn is_between(boundaries: [Int], band: Int, figure: Int) -> Bool {
-  admits(Band { from: boundaries.get(band - 1), below: boundaries.get(band) }, figure)
+  admits(band_at(boundaries, band), figure)
 }
 
 spec fn leaves_no_band_empty(figures: [Int?], boundaries: [Int]) -> Bool {
@@ -90,11 +116,45 @@ spec fn is_in_order(boundaries: [Int]) -> Bool {
   }
 }
 
-pub spec fn keeps_rules(brief: Brief, boundaries: [Int]) -> Bool {
+// These are the rules that apply with or without limits.
+pub spec fn keeps_basic_rules(brief: Brief, boundaries: [Int]) -> Bool {
   boundaries.size == brief.band_count - 1
     and is_in_order(boundaries)
     and brief.required.all(boundary => boundaries.has(boundary))
     and leaves_no_band_empty(brief.figures, boundaries)
+}
+
+pub spec fn Brief.has_one_figure_in(self, band: Band) -> Bool {
+  every a in @figures {
+    every b in @figures {
+      if a is some(one) and b is some(other) and admits(band, one) and admits(band, other) {
+        one == other
+      }
+    }
+  }
+}
+
+pub spec fn Brief.is_within(self, limits: Limits, band: Band) -> Bool {
+  @count_in(band) >= limits.min_regions
+    and (@count_in(band) <= limits.max_regions or @has_one_figure_in(band))
+}
+
+// The boundaries would keep the rules if the brief had these limits in place of its own.
+pub spec fn keeps_rules_with(brief: Brief, limits: Limits, boundaries: [Int]) -> Bool {
+  keeps_basic_rules(brief, boundaries)
+    and every band in 0..boundaries.size + 1 { brief.is_within(limits, band_at(boundaries, band)) }
+}
+
+pub spec fn keeps_rules(brief: Brief, boundaries: [Int]) -> Bool {
+  keeps_rules_with(brief, brief.limits, boundaries)
+}
+
+fn Brief.allows(self, band: Band) -> Bool {
+  claim result == @is_within(@limits, band)
+
+  inside = @figures.filter(figure => figure is some(known) and band.holds(known))
+  inside.size >= @limits.min_regions
+    and (inside.size <= @limits.max_regions or inside.all(figure => figure == inside[0]))
 }
 
 // Returns none if these boundaries would break a rule.
@@ -116,7 +176,11 @@ pub fn Legend.checked(brief: Brief, boundaries: [Int]) -> Legend? {
     }
   }
 
-  Legend { brief, boundaries, bands: bands_between(boundaries), band_of }
+  // This takes a pass over the regions for each band, so it's left out if there are no limits.
+  bands = bands_between(boundaries)
+  if brief.limits != (Limits {}) and not bands.all(band => brief.allows(band)) { return none }
+
+  Legend { brief, boundaries, bands, band_of }
 }
 
 // A figure that's on a boundary goes in the band above it.
