@@ -1,7 +1,8 @@
 // Works out whether a brief can be met, and in how many ways, by counting and with no search.
 part proofs/groupings
 
-import ./legend { Band, Brief, Legend, admits, bands_between, is_between, keeps_rules }
+import ./legend { Band, Brief, Legend, Limits, admits, bands_between, is_between, keeps_rules }
+import ./paths { Starts, count_paths }
 
 // Why no legend can keep the rules.
 pub type Obstacle =
@@ -15,7 +16,10 @@ pub spec fn is_impossible(brief: Brief) -> Bool {
 }
 
 // A brief's figures and required boundaries, each in order and with no repeats.
-type Outline { brief: read Brief, figures: List<Int>, required: List<Int> }
+//
+// A cut is a place where a band can start or end. Cut i comes before `figures[i]`, and the last
+// comes after them all. `below` has the number of regions below each cut.
+type Outline { brief: read Brief, figures: List<Int>, required: List<Int>, below: List<Int> }
   claim is_rising(@figures) and is_rising(@required)
   claim every figure in @figures { @brief.figures.has(figure) }
   claim every figure in @brief.figures {
@@ -27,7 +31,10 @@ type Outline { brief: read Brief, figures: List<Int>, required: List<Int> }
 fn Outline.new(brief: Brief) -> Outline {
   claim result.brief == brief
 
-  Outline { brief, figures: distinct(brief.known_figures()), required: distinct(brief.required) }
+  known = brief.known_figures().sorted()
+  figures = distinct(known)
+  below = figures.map(figure => known.partition_point(each => each < figure)) + [known.size]
+  Outline { brief, figures, required: distinct(brief.required), below }
 }
 
 spec fn is_rising(numbers: [Int]) -> Bool {
@@ -44,6 +51,33 @@ fn distinct(numbers: [Int]) -> List<Int> {
   var rising = numbers.sorted()
   rising.dedup()
   rising
+}
+
+// Returns the cuts at which a band may start, if it ends at the cut `end`.
+fn Outline.starts_for(self, limits: Limits, end: Int) -> Starts {
+  if end == 0 { return Starts { first: 0, stop: 0 } }
+
+  // A band of one figure may pass the maximum.
+  small_enough =
+    @below[..end - 1].partition_point(count => @below[end] - count > limits.max_regions)
+  stop = @below[..end].partition_point(count => @below[end] - count >= limits.min_regions)
+  Starts { first: min(max(small_enough, @wall_before(end)), stop), stop }
+}
+
+// No band may cross a required boundary. Returns the last cut before `end` that has one, or else 0.
+fn Outline.wall_before(self, end: Int) -> Int {
+  passed = @required.partition_point(boundary => boundary <= @figures[end - 1])
+  if passed == 0 {
+    0
+  } else {
+    @figures.partition_point(figure => figure < @required[passed - 1])
+  }
+}
+
+// Counts the groupings that keep these limits, up to three. It's exact if the brief can be met
+// without limits, and is never too low.
+fn Outline.count_groupings(self, limits: Limits) -> Int {
+  count_paths(List.filled_by(@below.size, end => @starts_for(limits, end)), @brief.band_count)
 }
 
 // Returns none if the brief can be met.
@@ -108,32 +142,6 @@ pub fn is_full_choice(brief: Brief, legends: [Legend]) -> Bool {
     if legends[..at].any(earlier => earlier.band_of == legend.band_of) { return false }
   }
 
-  // A grouping puts each free boundary in a free gap. There are at least as many ways to do that as
-  // there are gaps, unless it has to fill none or all of them.
-  outline = Outline(brief)
-  free_boundaries = brief.band_count - 1 - outline.required.size
-  free_gaps = outline.figures.size - 1 - outline.required.size
-  if free_boundaries == 0 or free_boundaries == free_gaps {
-    [only] = legends else return false
-    prove every other: Legend {
-      if other.brief == brief { only.band_of == other.band_of }
-    } by {
-      one_grouping(outline, only, other)
-    }
-
-    return true
-  }
-
-  if free_boundaries == 1 and free_gaps == 2 {
-    [a, b] = legends else return false
-    prove every other: Legend {
-      if other.brief == brief { a.band_of == other.band_of or b.band_of == other.band_of }
-    } by {
-      two_groupings(outline, a, b, other)
-    }
-
-    return true
-  }
-
   legends.size == legends_wanted
+    or legends.size > 0 and legends.size == Outline(brief).count_groupings(brief.limits)
 }

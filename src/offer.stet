@@ -45,8 +45,8 @@ pub fn Offer.new(brief: Brief) -> Offer {
     brief.known_figures(),
     brief.band_count,
     brief.required,
-    1,
-    Int.max_value(),
+    brief.limits.min_regions,
+    brief.limits.max_regions,
   ) else fail NoAnswer {}
 
   var choices = List<Choice>()

@@ -1,4 +1,4 @@
-import ./legend { Band }
+import ./legend { Band, Limits }
 import ./search { Proposal }
 
 fn brief(band_count: Int, required: List<Int> = []) -> Brief {
@@ -65,8 +65,8 @@ fn answer_wrongly(asked: Brief, spoil: fn(edit List<Proposal>)) {
     asked.known_figures(),
     asked.band_count,
     asked.required,
-    1,
-    Int.max_value(),
+    asked.limits.min_regions,
+    asked.limits.max_regions,
   ) else panic("Python answers")
   var proposals = found
   spoil(edit proposals)
@@ -78,6 +78,29 @@ test "Python can't leave out a legend, whether two, three or four exist" {
   asked = Brief { figures: figures[..each(3, 4, 5)], band_count: 2, required: [] }
   left_out = each(1, 2)
   answer_wrongly(asked, (edit found) => found.truncate(found.size - left_out))
+  expect Offer(asked) fails WrongAnswer {}
+}
+
+fn six_figures(limits: Limits) -> Brief {
+  Brief { figures: [1, 2, 3, 4, 5, 60], band_count: 2, required: [], limits }
+}
+
+test "limits can leave fewer than three legends" {
+  expect Offer(six_figures(Limits { min_regions: 3 })).choices.size == 1
+  expect Offer(six_figures(Limits { max_regions: 3 })).choices.size == 1
+  expect Offer(six_figures(Limits { max_regions: 4 })).choices.size == 3
+}
+
+test "Python can't ignore the limits" {
+  answer_wrongly(six_figures(Limits {}), (edit _found) => {})
+  limits = each(Limits { min_regions: 2 }, Limits { max_regions: 4 })
+  expect Offer(six_figures(limits)) fails WrongAnswer {}
+}
+
+test "Python can't leave out a legend that keeps the limits" {
+  asked = six_figures(Limits { max_regions: 4 })
+  kept = each(0, 1, 2)
+  answer_wrongly(asked, (edit found) => found.truncate(kept))
   expect Offer(asked) fails WrongAnswer {}
 }
 
