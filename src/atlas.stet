@@ -85,6 +85,10 @@ fn explain(obstacle: Obstacle, scale: Scale, required: [TypedNumber]) -> Text {
     :too_many_required(needed) => "the required boundaries need at least {needed} bands"
     :nothing_in(band) => "no printed figure is in \"{label(band, scale, required)}\", so a required boundary leaves a band empty"
     :too_few_figures(distinct) => "the printed figures can fill only {distinct.with_noun("band")}, since equal ones share a band"
+    :minimum_too_high(largest) =>
+      "the minimum number of regions in a band can't be kept. Try --min-regions {largest}"
+    :maximum_too_low(smallest) =>
+      "the maximum number of regions in a band can't be kept. Try --max-regions {smallest}"
   }
 }
 

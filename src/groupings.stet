@@ -10,6 +10,8 @@ pub type Obstacle =
   | too_many_required(bands_needed: Int)
   | nothing_in(Band)  // The required boundaries alone leave this range with no figure.
   | too_few_figures(distinct: Int)
+  | minimum_too_high(largest: Int)  // the largest that could be kept with no maximum
+  | maximum_too_low(smallest: Int)  // the smallest that can be kept along with the minimum
 
 pub spec fn is_impossible(brief: Brief) -> Bool {
   every boundaries: List<Int> { not keeps_rules(brief, boundaries) }
@@ -112,7 +114,42 @@ pub fn find_obstacle(brief: Brief) -> Obstacle? {
 
   if required.size >= brief.band_count { return :too_many_required(required.size + 1) }
   if figures.size < brief.band_count { return :too_few_figures(figures.size) }
-  none
+
+  limits = brief.limits
+  if limits == (Limits {}) or outline.can_keep(limits) { return none }
+  if not outline.can_keep(Limits { min_regions: limits.min_regions }) {
+    return :minimum_too_high(outline.largest_minimum())
+  }
+
+  :maximum_too_low(outline.smallest_maximum())
+}
+
+fn Outline.can_keep(self, limits: Limits) -> Bool { @count_groupings(limits) > 0 }
+
+// The brief's own minimum can't be kept, and a minimum of 1 can.
+fn Outline.largest_minimum(self) -> Int {
+  var kept = 1, broken = @brief.limits.min_regions
+  while broken - kept > 1 {
+    middle = kept + (broken - kept) / 2
+    if @can_keep(Limits { min_regions: middle }) { kept = middle } else { broken = middle }
+  }
+
+  kept
+}
+
+// The brief's own maximum can't be kept, and a maximum of all the regions can.
+fn Outline.smallest_maximum(self) -> Int {
+  var broken = @brief.limits.max_regions, kept = @below[@figures.size]
+  while kept - broken > 1 {
+    middle = broken + (kept - broken) / 2
+    if @can_keep(Limits { ..@brief.limits, max_regions: middle }) {
+      kept = middle
+    } else {
+      broken = middle
+    }
+  }
+
+  kept
 }
 
 pub const legends_wanted = 3
