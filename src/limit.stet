@@ -1,0 +1,111 @@
+// Reads a limit on a band's regions, and turns it into a count. A limit may have any number of
+// digits, and a share is worked out exactly.
+import big { Integer, Nat }
+import ./amounts { Amount }
+import ./legend { Limits }
+import ./numbers { Number }
+import ./reading { as_read }
+
+// A number of regions, or a percentage of those that have a value.
+pub type Limit { number: Number, is_share: Bool }
+  claim not @number.is_negative and not @number.digits.is_empty()
+
+// The limit in regions, with no rounding, if `known` of them have a value.
+spec fn Limit.exactly(self, known: Int) -> Amount {
+  typed = @number.amount()
+  if @is_share {
+    Amount { count: typed.count * known, exponent: typed.exponent - 2 }
+  } else {
+    typed
+  }
+}
+
+pub spec fn Limit.is_more_than(self, size: Int, known: Int) -> Bool {
+  Amount { count: size, exponent: 0 }.is_below(@exactly(known))
+}
+
+pub spec fn Limit.is_less_than(self, size: Int, known: Int) -> Bool {
+  @exactly(known).is_below(Amount { count: size, exponent: 0 })
+}
+
+fn Limit.rounded(self, known: Size, rounding: Round) -> Integer {
+  digits = Nat.parse_decimal(@number.digits, @number.digits.size) else panic("they're digits")
+  (regions, exponent) = if @is_share {
+    (known, @number.exponent - 2)
+  } else {
+    (1, @number.exponent)
+  }
+
+  ten = Integer.from_int(10)
+  top = digits.to_integer().mul_int(regions).mul(ten.pow(max(exponent, 0)))
+  top.div_rounded(ten.pow(max(-exponent, 0)), rounding) else panic("a power of ten isn't zero")
+}
+
+pub fn Limit.as_minimum(self, known: Size) -> Integer {
+  claim every size: Int { (size < result.value()) == @is_more_than(size, known) }
+
+  @rounded(known, :ceiling)
+}
+
+pub fn Limit.as_maximum(self, known: Size) -> Integer {
+  claim every size: Int {
+    (size > result.value()) == (size > 1 and @is_less_than(size, known))
+  }
+
+  count = @rounded(known, :floor)
+  if count.sign() > 0 { count } else { Integer.from_int(1) }
+}
+
+pub Limit is Equal
+
+pub Limit is Shown {
+  fn text(self) -> Text {
+    "{@number}".replace(",", "") + (if @is_share { "%" } else { "" })
+  }
+}
+
+pub Limit is FromText {
+  misfit = "must be a count of 1 or more, or a share above 0% and up to 100%, such as 12.5%"
+
+  fn read(text: Str) -> Limit? {
+    claim if result is some(limit) { limit.is_share == text.ends_with("%") }
+    claim if result is some(limit) and as_read(text.trim_suffix("%")) is some(seen) {
+      limit.number.amount().equals(seen)
+    }
+
+    is_share = text.ends_with("%")
+    numeral = text.trim_suffix("%")
+    if not numeral.bytes.all(byte => byte.is_digit() or is_share and byte == '.') { return none }
+    number = try Number.read(numeral)
+    if number.is_zero() or is_share and Number.of_units(100, 0).is_below(number) { return none }
+    Limit { number, is_share }
+  }
+}
+
+// The limits as the editor gave them.
+pub data TypedLimits { minimum: Limit?, maximum: Limit? }
+
+pub fn TypedLimits.has_any(self) -> Bool { @minimum is not none or @maximum is not none }
+
+// The counts rule out just the sizes of band that these limits do. A maximum always allows one.
+pub spec fn TypedLimits.are_counted_by(self, counts: Limits, known: Int) -> Bool {
+  every size: Size {
+    if size > 0 {
+      (size < counts.min_regions) == (@minimum is some(least) and least.is_more_than(size, known))
+        and (size > counts.max_regions)
+          == (size > 1 and @maximum is some(most) and most.is_less_than(size, known))
+    }
+  }
+}
+
+pub fn TypedLimits.counts(self, known: Size) -> Limits {
+  claim @are_counted_by(result, known)
+
+  var counts = Limits {}
+  if @minimum is some(limit) { counts.min_regions = as_int(limit.as_minimum(known)) }
+  if @maximum is some(limit) { counts.max_regions = as_int(limit.as_maximum(known)) }
+  counts
+}
+
+// No band has as many regions as the largest Int, so a larger limit has the same effect as that.
+fn as_int(count: Integer) -> Int { count.to_int() else Int.max_value() }
