@@ -3,6 +3,7 @@ import ./amounts { equals_chain }
 import ./groupings { Obstacle, is_impossible }
 import ./labels { label }
 import ./legend { BandCount, Brief }
+import ./limit { TypedLimits }
 import ./offer { Offer }
 import ./reading { as_read, spells }
 import ./regions { Region }
@@ -12,6 +13,7 @@ import ./typed { TypedNumber, as_typed }
 pub type Atlas {
   pub readonly regions: List<Region>,
   pub readonly required: List<TypedNumber>,  // as the editor gave them
+  pub readonly limits: TypedLimits,
   pub readonly scale: Scale,
   pub readonly offer: Offer,
 }
@@ -37,6 +39,9 @@ pub type Atlas {
     }
   }
 
+  // The limits are the editor's, and a share is of the regions that have a value.
+  claim @limits.are_counted_by(@offer.brief.limits, @offer.brief.known_count())
+
 // No legend can keep the rules.
 pub data Impossible { reason: Text }
 
@@ -45,12 +50,14 @@ pub fn Atlas.new(
   precision: Precision,
   band_count: BandCount,
   required: [TypedNumber],
+  limits: TypedLimits,
 ) -> Atlas {
   claim if succeeds {
     result.regions == regions
       and result.scale.step == precision.exponent
       and result.offer.brief.band_count == band_count
       and result.required == required
+      and result.limits == limits
   }
 
   // It's called impossible only if no boundaries would keep the rules for just what she asked.
@@ -62,6 +69,7 @@ pub fn Atlas.new(
         and Scale(precision, asked)
           .are_figures_of(brief.figures, regions.map(region => region.value))
         and Scale(precision, asked).are_exactly(brief.required, asked)
+        and limits.are_counted_by(brief.limits, brief.known_count())
     }
   }
 
@@ -72,11 +80,12 @@ pub fn Atlas.new(
     figures,
     band_count,
     required: scale.exactly(boundaries),
+    limits: limits.counts(figures.count(figure => figure is not none)),
   }) catch Obstacle(obstacle) {
     fail Impossible { reason: explain(obstacle, scale, required) }
   }
 
-  Atlas { regions, required, scale, offer }
+  Atlas { regions, required, limits, scale, offer }
 }
 
 fn explain(obstacle: Obstacle, scale: Scale, required: [TypedNumber]) -> Text {

@@ -18,6 +18,8 @@ pub data Brief {
 
 pub fn Brief.known_figures(self) -> List<Int> { @figures.filter_map(figure => figure) }
 
+pub fn Brief.known_count(self) -> Size { @figures.count(figure => figure is not none) }
+
 // What a band's label says, as in "800 to under 1,000". The two outer bands have an open end.
 pub data Band { from: Int?, below: Int? }
 

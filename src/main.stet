@@ -5,6 +5,7 @@ import system
 import tasks
 import ./atlas { Atlas }
 import ./legend { BandCount }
+import ./limit { Limit, TypedLimits }
 import ./map_table
 import ./offer
 import ./regions
@@ -18,6 +19,8 @@ data Options {
   precision: Precision,  // what figures are rounded to when they're printed, such as 0.1, 1 or 10
   bands: BandCount = 5,  // how many color bands the map has
   required: List<TypedNumber>,  // a boundary that has to appear, such as the national average
+  min_regions: Limit?,  // the fewest regions in a band: a count, or a share such as 5%
+  max_regions: Limit?,  // the most regions in a band whose figures aren't all equal
   name: Text?,  // the column of region names, if it isn't the first
   value: Text?,  // the column of values, if the file has more than two
   missing: List<Text>,  // a cell that means no data, besides a blank, NA and N/A
@@ -29,6 +32,8 @@ Options is cli.Cli {
   precision as "-p --precision STEP",
   bands as "-b --bands N",
   required as "-r --require BOUNDARY",
+  min_regions as "--min-regions LIMIT",
+  max_regions as "--max-regions LIMIT",
   name as "--name COLUMN",
   value as "--value COLUMN",
   missing as "--missing MARK"
@@ -61,16 +66,18 @@ fn read_regions(options: Options) -> List<regions.Region> {
 
 fn run(options: Options) {
   // The atlas is made from just what the editor gave.
-  claim before Atlas.new(places, precision, bands, required) {
+  claim before Atlas.new(places, precision, bands, required, limits) {
     precision == options.precision
       and bands == options.bands
       and required == options.required
+      and limits.minimum == options.min_regions
+      and limits.maximum == options.max_regions
       and any read_regions(_) returned found { found == places }
   }
 
   // What's printed is that atlas, and nothing is printed without one.
   claim if succeeds {
-    any Atlas.new(_, _, _, _) returned map {
+    any Atlas.new(_, _, _, _, _) returned map {
       io.printed() is some(output)
         and if options.csv {
           map_table.is_region_table(output, map)
@@ -86,7 +93,8 @@ fn run(options: Options) {
   claim if fails Failure { trouble: :impossible, .. } { Atlas.new failed atlas.Impossible(_) }
 
   places = read_regions(options)
-  map = Atlas(places, options.precision, options.bands, options.required) catch e {
+  limits = TypedLimits { minimum: options.min_regions, maximum: options.max_regions }
+  map = Atlas(places, options.precision, options.bands, options.required, limits) catch e {
     fail match e {
       atlas.Impossible(why) => failure(:impossible, "no legend is possible: {why.reason}")
       scale.TooManyDigits(long) =>
