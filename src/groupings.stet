@@ -152,6 +152,17 @@ fn Outline.smallest_maximum(self) -> Int {
   kept
 }
 
+pub data Crowd { figure: Int, regions: Int }
+
+// Returns the figures that more regions share than the maximum, lowest first.
+pub fn find_crowds(brief: Brief) -> List<Crowd> {
+  brief.known_figures()
+    .sorted()
+    .chunks_by(figure => figure)
+    .map(run => Crowd { figure: run[0], regions: run.size })
+    .filter(crowd => crowd.regions > brief.limits.max_regions)
+}
+
 pub const legends_wanted = 3
 
 pub spec fn all_differ(legends: [Legend]) -> Bool { legends.all_distinct(legend => legend.band_of) }

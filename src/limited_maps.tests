@@ -90,3 +90,153 @@ test "a limit that's neither a count nor a share is a bad option" with scenarios
     }
   })
 }
+
+test "a maximum spreads out skewed figures" with scenarios {
+  input = "region,value\nAsh,3\nBay,8\nCam,14\nDee,22\nElm,37\nFen,61\nGap,140\nHay,900\nIvy,5200\n"
+  expected = """
+    Regions in a band: at most 4
+
+    Legend A (balanced, tightest, roundest): fit 97.8%
+    Band  Label              Regions
+       1  Under 30                 4
+       2  30 to under 5,000        4
+       3  5,000 or more            1
+
+    Legend B (runner-up): fit 60.3%
+    Band  Label            Regions
+       1  Under 30               4
+       2  30 to under 500        3
+       3  500 or more            2
+
+    Legend C (runner-up): fit 60.3%
+    Band  Label            Regions
+       1  Under 20               3
+       2  20 to under 500        4
+       3  500 or more            2
+
+    The choice of legend changes the band of 2 regions:
+    Region  Figure  A  B  C
+    Dee         22  1  1  2
+    Hay        900  2  3  3
+    """
+  check_prints("--precision 1 --bands 3 --max-regions 4", input, expected)
+}
+
+test "shares are of the regions that have a value, and are printed as counts" with scenarios {
+  input = "region,value\nAsh,3\nBay,8\nCam,14\nDee,22\nElm,37\nFen,61\nGap,140\nHay,380\nIvy,900\nJay,5200\nKew,NA\nLea,\n"
+  expected = """
+    Regions in a band: at least 2, at most 4
+
+    Legend A (balanced, tightest, roundest): fit 60.2%
+    Band  Label            Regions
+       1  Under 30               4
+       2  30 to under 500        4
+       3  500 or more            2
+          No data                2
+
+    Legend B (runner-up): fit 40.2%
+    Band  Label            Regions
+       1  Under 30               4
+       2  30 to under 300        3
+       3  300 or more            3
+          No data                2
+
+    Legend C (runner-up): fit 40.2%
+    Band  Label            Regions
+       1  Under 20               3
+       2  20 to under 300        4
+       3  300 or more            3
+          No data                2
+
+    The choice of legend changes the band of 2 regions:
+    Region  Figure  A  B  C
+    Dee         22  1  1  2
+    Hay        380  2  3  3
+    """
+  check_prints("--precision 1 --bands 3 --min-regions 12.5% --max-regions 49%", input, expected)
+}
+
+test "regions that share a printed figure may pass the maximum" with scenarios {
+  input = "region,value\nAsh,0\nBay,0\nCam,0.04\nDee,-0.02\nElm,0\nFen,0.4\nGap,1.2\nHay,2.6\nIvy,4.7\nJay,19.0\nKew,NA\n"
+  expected = """
+    Regions in a band: at most 3
+    Over the limit: 5 regions share the figure 0.0, so they have a band to themselves.
+
+    Legend A (balanced, tightest, roundest): fit 66.6%
+    Band  Label             Regions
+       1  Under 0.2               5
+       2  0.2 to under 4.0        3
+       3  4.0 or more             2
+          No data                 1
+
+    Legend B (runner-up): fit 49.1%
+    Band  Label             Regions
+       1  Under 0.2               5
+       2  0.2 to under 2.0        2
+       3  2.0 or more             3
+          No data                 1
+
+    The choice of legend changes the band of 1 region:
+    Region  Figure  A  B
+    Hay        2.6  2  3
+    """
+  check_prints("--precision 0.1 --bands 3 --max-regions 3", input, expected)
+}
+
+test "a single legend is the only way within the limits" with scenarios {
+  input =
+    "region,value\nAsh,640\nBay,810\nCam,930\nDee,1187.45\nElm,1210\nFen,1340\nGap,1620\nHay,4100\n"
+  expected = """
+    Regions in a band: at least 2
+
+    Legend A (balanced, tightest, roundest): fit 63.2%
+    Band  Label                    Regions
+       1  Under 900                      2
+       2  900 to under 1,187.40          2
+       3  1,187.40 to under 1,500        2
+       4  1,500 or more                  2
+
+    There's no other way to group these figures within the limits.
+
+    Rounding takes these across a required boundary. Their bands follow their figures:
+    Region     Value  Figure  Boundary
+    Dee     1,187.45   1,187  1,187.40
+    """
+  check_prints("--precision 1 --bands 4 --require 1187.40 --min-regions 25%", input, expected)
+}
+
+test "the figures over the maximum are listed lowest first, with commas" with scenarios {
+  var values = List<Int>()
+  for (value, count) in [(2500, 1736), (7, 1000), (-3, 1001)] { values.grow_by(count, value) }
+  input = "region,value\n" + List.filled_by(values.size, at => "r{at},{values[at]}\n").join("")
+  expected = """
+    Regions in a band: at least 1,000, at most 1,000
+    Over the limit: 1,001 regions share the figure -3.0, so they have a band to themselves.
+    Over the limit: 1,736 regions share the figure 2,500.0, so they have a band to themselves.
+
+    Legend A (balanced, tightest, roundest): fit 100.0%
+    Band  Label                  Regions
+       1  Under 0.25               1,001
+       2  0.25 to under 1,000.0    1,000
+       3  1,000.0 or more          1,736
+
+    There's no other way to group these figures within the limits.
+    """
+  check_prints("-p 0.1 -b 3 -r 0.25 --min-regions 1000 --max-regions 1000", input, expected)
+}
+
+test "a maximum is printed as given, even below the minimum or past any map's size" with scenarios {
+  maximum = each("1", "100,000,000,000,000,000,000")
+  over = "Over the limit: 2 regions share the figure 5, so they have a band to themselves.\n"
+  expected = """
+    Regions in a band: at least 2, at most {maximum}
+    {if maximum == "1" { over } else { "" }}
+    Legend A (balanced, tightest, roundest): fit 100.0%
+    Band  Label      Regions
+       1  Any value        2
+
+    There's no other way to group these figures within the limits.
+    """
+  options = "-p 1 -b 1 --min-regions 2 --max-regions {maximum.replace(",", "")}"
+  check_prints(options, "region,value\nAsh,5\nBay,5\n", expected)
+}

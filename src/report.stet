@@ -1,16 +1,39 @@
 // Words the legends on offer for an editor to compare.
 import unicode
 import ./atlas { Atlas }
+import ./groupings { find_crowds }
 import ./labels { band_number, is_label_of, labels_of, letter, missing_label }
 import ./legend { Band, Legend, admits }
 import ./offer { Choice }
 
 pub fn comparison(map: Atlas) -> Text {
   var sections = List<Text>()
+  if map.limits.has_any() { sections.push(limits_section(map)) }
   for at, choice in map.offer.choices { sections.push(legend_section(map, at, choice)) }
   sections.push(contested_section(map))
   if rounding_section(map) is some(section) { sections.push(section) }
   sections.join("\n")
+}
+
+fn limits_section(map: Atlas) -> Text {
+  known = map.offer.brief.known_count()
+  var halves = List<Text>()
+  if map.limits.minimum is some(limit) {
+    halves.push("at least {limit.as_minimum(known).decimal().with_commas()}")
+  }
+
+  if map.limits.maximum is some(limit) {
+    halves.push("at most {limit.as_maximum(known).decimal().with_commas()}")
+  }
+
+  var section = "Regions in a band: {halves.join(", ")}\n"
+  for crowd in find_crowds(map.offer.brief) {
+    sharing =
+      "{crowd.regions.with_commas()} regions share the figure {map.scale.figure_text(crowd.figure)}"
+    section.add("Over the limit: {sharing}, so they have a band to themselves.\n")
+  }
+
+  section
 }
 
 fn legend_section(map: Atlas, at: Int, choice: Choice) -> Text {
@@ -59,15 +82,23 @@ spec fn is_band_row(row: [Text], legend: Legend, at: Int, map: Atlas) -> Bool {
 
 const no_other_way = "There's no other way to group these figures.\n"
 
+const no_other_way_within_limits =
+  "There's no other way to group these figures within the limits.\n"
+
 fn contested_section(map: Atlas) -> Text {
   claim every other: Legend {
-    if result == no_other_way and other.brief == map.offer.brief {
+    if (result == no_other_way or result == no_other_way_within_limits)
+        and other.brief == map.offer.brief {
       other.band_of == map.offer.choices[0].legend.band_of
     }
   }
 
+  claim if result == no_other_way { not map.limits.has_any() }
+
   choices = map.offer.choices
-  if choices.size == 1 { return no_other_way }
+  if choices.size == 1 {
+    return if map.limits.has_any() { no_other_way_within_limits } else { no_other_way }
+  }
 
   contested = contested_regions(map)
   var rows: List<List<Text>> = [
