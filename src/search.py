@@ -131,9 +131,10 @@ class Groupings:
             # A band adds -total²/count. Reducing each candidate to a Fraction would take most of
             # the run's time, so they're compared by cross-multiplying, starting from infinity.
             best, best_top, best_bottom = None, 1, 0
+            count_to_end, sum_to_end = counts[end], sums[end]
             for at in range(low, high):
                 top, bottom, count_before, sum_before = options[at]
-                count, total = counts[end] - count_before, sums[end] - sum_before
+                count, total = count_to_end - count_before, sum_to_end - sum_before
                 top, bottom = top * count - total * total * bottom, bottom * count
                 if top * best_bottom < best_top * bottom:
                     best, best_top, best_bottom = at, top, bottom
