@@ -42,6 +42,26 @@ pub type Atlas {
   // The limits are the editor's, and a share is of the regions that have a value.
   claim @limits.are_counted_by(@offer.brief.limits, @offer.brief.known_count())
 
+// Whichever legend she chooses, no band is outside her limits as she typed them, with no rounding.
+pub proof fn keeps_typed_limits(map: Atlas, choice: Int, at: Int) {
+  require 0 <= choice < map.offer.choices.size, 0 <= at < map.offer.brief.band_count
+
+  spec brief = map.offer.brief
+  spec band = map.offer.choices[choice].legend.bands[at]
+  claim if map.limits.minimum is some(limit) {
+    not limit.is_more_than(brief.count_in(band), brief.known_count())
+  }
+
+  claim if map.limits.maximum is some(limit) and not brief.has_one_figure_in(band) {
+    not limit.is_less_than(brief.count_in(band), brief.known_count())
+  }
+
+  prove band == legend.band_at(map.offer.choices[choice].legend.boundaries, at)
+  prove brief.is_within(brief.limits, band)
+  prove 0 < brief.count_in(band) <= brief.figures.size
+  prove brief.has_one_figure_in(band) or brief.count_in(band) > 1
+}
+
 // No legend can keep the rules.
 pub data Impossible { reason: Text }
 

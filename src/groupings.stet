@@ -1,8 +1,11 @@
 // Works out whether a brief can be met, and in how many ways, by counting and with no search.
 part proofs/groupings
 
-import ./legend { Band, Brief, Legend, Limits, admits, bands_between, is_between, keeps_rules }
-import ./paths { Starts, count_paths }
+import ./legend {
+  Band, Brief, Legend, Limits, admits, band_at, bands_between, is_between, keeps_basic_rules,
+  keeps_rules, keeps_rules_with,
+}
+import ./paths { Starts, are_ranges, count_paths, is_path, none_is_missed, ways_to }
 
 // Why no legend can keep the rules.
 pub type Obstacle =
@@ -17,6 +20,25 @@ pub spec fn is_impossible(brief: Brief) -> Bool {
   every boundaries: List<Int> { not keeps_rules(brief, boundaries) }
 }
 
+// No legend would keep the rules if the brief had these limits in place of its own.
+pub spec fn is_impossible_with(brief: Brief, limits: Limits) -> Bool {
+  every boundaries: List<Int> { not keeps_rules_with(brief, limits, boundaries) }
+}
+
+pub spec fn rules_out_minimums_above(brief: Brief, largest: Int) -> Bool {
+  every limits: Limits {
+    if limits.min_regions > largest { is_impossible_with(brief, limits) }
+  }
+}
+
+pub spec fn rules_out_maximums_below(brief: Brief, smallest: Int) -> Bool {
+  every limits: Limits {
+    if limits.min_regions == brief.limits.min_regions and limits.max_regions < smallest {
+      is_impossible_with(brief, limits)
+    }
+  }
+}
+
 // A brief's figures and required boundaries, each in order and with no repeats.
 //
 // A cut is a place where a band can start or end. Cut i comes before `figures[i]`, and the last
@@ -29,6 +51,10 @@ type Outline { brief: read Brief, figures: List<Int>, required: List<Int>, below
   }
   claim every boundary in @required { @brief.required.has(boundary) }
   claim every boundary in @brief.required { @required.has(boundary) }
+  claim @below.size == @figures.size + 1 and @below.is_sorted()
+  claim every at, count in @below {
+    count == @brief.count_in(Band { from: none, below: @figures.get(at) })
+  }
 
 fn Outline.new(brief: Brief) -> Outline {
   claim result.brief == brief
@@ -36,6 +62,12 @@ fn Outline.new(brief: Brief) -> Outline {
   known = brief.known_figures().sorted()
   figures = distinct(known)
   below = figures.map(figure => known.partition_point(each => each < figure)) + [known.size]
+  prove every at, count in below {
+    count == brief.count_in(Band { from: none, below: figures.get(at) })
+  } by {
+    counts_lower_figures(brief, known, figures.get(at), count)
+  }
+
   Outline { brief, figures, required: distinct(brief.required), below }
 }
 
@@ -57,6 +89,9 @@ fn distinct(numbers: [Int]) -> List<Int> {
 
 // Returns the cuts at which a band may start, if it ends at the cut `end`.
 fn Outline.starts_for(self, limits: Limits, end: Int) -> Starts {
+  require 0 <= end <= @figures.size
+  claim covers_starts(self, limits, end, result)
+
   if end == 0 { return Starts { first: 0, stop: 0 } }
 
   // A band of one figure may pass the maximum.
@@ -68,6 +103,11 @@ fn Outline.starts_for(self, limits: Limits, end: Int) -> Starts {
 
 // No band may cross a required boundary. Returns the last cut before `end` that has one, or else 0.
 fn Outline.wall_before(self, end: Int) -> Int {
+  require 0 < end <= @figures.size
+  claim every start in 0..end {
+    if crosses_no_wall(self, start, end) { result <= start }
+  }
+
   passed = @required.partition_point(boundary => boundary <= @figures[end - 1])
   if passed == 0 {
     0
@@ -79,13 +119,22 @@ fn Outline.wall_before(self, end: Int) -> Int {
 // Counts the groupings that keep these limits, up to three. It's exact if the brief can be met
 // without limits, and is never too low.
 fn Outline.count_groupings(self, limits: Limits) -> Int {
-  count_paths(List.filled_by(@below.size, end => @starts_for(limits, end)), @brief.band_count)
+  claim if result <= 0 { is_impossible_with(@brief, limits) }
+  claim is_never_too_low(self, limits, result)
+
+  starts = List.filled_by(@below.size, end => @starts_for(limits, end))
+  proof paths_count_groupings(self, limits, starts)
+  count_paths(starts, @brief.band_count)
 }
 
 // Returns none if the brief can be met.
 pub fn find_obstacle(brief: Brief) -> Obstacle? {
   // A request is refused only if no boundaries at all would keep the rules.
   claim if result is not none { is_impossible(brief) }
+
+  // The advice never gives up more of a limit than it has to.
+  claim if result is some(:minimum_too_high(largest)) { rules_out_minimums_above(brief, largest) }
+  claim if result is some(:maximum_too_low(smallest)) { rules_out_maximums_below(brief, smallest) }
 
   outline = Outline(brief)
   figures = outline.figures
@@ -124,12 +173,21 @@ pub fn find_obstacle(brief: Brief) -> Obstacle? {
   :maximum_too_low(outline.smallest_maximum())
 }
 
-fn Outline.can_keep(self, limits: Limits) -> Bool { @count_groupings(limits) > 0 }
+fn Outline.can_keep(self, limits: Limits) -> Bool {
+  claim result or is_impossible_with(@brief, limits)
+
+  @count_groupings(limits) > 0
+}
 
 // The brief's own minimum can't be kept, and a minimum of 1 can.
 fn Outline.largest_minimum(self) -> Int {
+  proved require is_impossible_with(@brief, Limits { min_regions: @brief.limits.min_regions })
+  claim rules_out_minimums_above(@brief, result)
+
   var kept = 1, broken = @brief.limits.min_regions
   while broken - kept > 1 {
+    invariant is_impossible_with(@brief, Limits { min_regions: broken })
+
     middle = kept + (broken - kept) / 2
     if @can_keep(Limits { min_regions: middle }) { kept = middle } else { broken = middle }
   }
@@ -139,8 +197,13 @@ fn Outline.largest_minimum(self) -> Int {
 
 // The brief's own maximum can't be kept, and a maximum of all the regions can.
 fn Outline.smallest_maximum(self) -> Int {
+  proved require is_impossible_with(@brief, @brief.limits)
+  claim rules_out_maximums_below(@brief, result)
+
   var broken = @brief.limits.max_regions, kept = @below[@figures.size]
   while kept - broken > 1 {
+    invariant is_impossible_with(@brief, Limits { ..@brief.limits, max_regions: broken })
+
     middle = broken + (kept - broken) / 2
     if @can_keep(Limits { ..@brief.limits, max_regions: middle }) {
       kept = middle
@@ -190,6 +253,18 @@ pub fn is_full_choice(brief: Brief, legends: [Legend]) -> Bool {
     if legends[..at].any(earlier => earlier.band_of == legend.band_of) { return false }
   }
 
-  legends.size == legends_wanted
-    or legends.size > 0 and legends.size == Outline(brief).count_groupings(brief.limits)
+  if legends.size == legends_wanted { return true }
+  if legends.size is not 1 | 2 { return false }
+
+  outline = Outline(brief)
+  if legends.size != outline.count_groupings(brief.limits) { return false }
+  prove every other: Legend {
+    if other.brief == brief {
+      legends[0].band_of == other.band_of or legends[legends.size - 1].band_of == other.band_of
+    }
+  } by {
+    no_other_grouping(outline, legends[0], legends[legends.size - 1], other, legends.size)
+  }
+
+  true
 }

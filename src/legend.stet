@@ -178,9 +178,40 @@ pub fn Legend.checked(brief: Brief, boundaries: [Int]) -> Legend? {
     }
   }
 
+  prove every band in 0..boundaries.size + 1 {
+    any figure in brief.figures {
+      figure is some(known) and is_between(boundaries, band, known)
+    }
+  } by {
+    if band_of.find(band) is some(region) {
+      prove brief.figures[region] is some(known) and is_between(boundaries, band, known)
+    }
+  }
+
+  prove keeps_basic_rules(brief, boundaries)
+
   // This takes a pass over the regions for each band, so it's left out if there are no limits.
   bands = bands_between(boundaries)
   if brief.limits != (Limits {}) and not bands.all(band => brief.allows(band)) { return none }
+
+  prove every at, own in bands {
+    band_of.count(band => band == at) == brief.count_in(own) and brief.is_within(brief.limits, own)
+  }
+
+  prove every a, a_band in band_of {
+    every b, b_band in band_of {
+      if a_band == b_band and brief.figures[a] != brief.figures[b] {
+        band_of.count(band => band == a_band) <= brief.limits.max_regions
+      }
+    }
+  } by {
+    if a_band is some(at) {
+      prove brief.figures[a] is some(known) and admits(bands[at], known)
+      prove brief.figures[b] is some(known) and admits(bands[at], known)
+      prove not brief.has_one_figure_in(bands[at])
+      prove band_of.count(band => band == at) <= brief.limits.max_regions
+    }
+  }
 
   Legend { brief, boundaries, bands, band_of }
 }

@@ -1,5 +1,7 @@
 // Reads a limit on a band's regions, and turns it into a count. A limit may have any number of
 // digits, and a share is worked out exactly.
+part proofs/limit
+
 import big { Integer, Nat }
 import ./amounts { Amount }
 import ./legend { Limits }
@@ -29,6 +31,14 @@ pub spec fn Limit.is_less_than(self, size: Int, known: Int) -> Bool {
 }
 
 fn Limit.rounded(self, known: Size, rounding: Round) -> Integer {
+  spec exact = @exactly(known)
+  claim big.is_rounded_quotient(
+    result.value(),
+    exact.in_units(0),
+    Int(10).power(-exact.exponent),
+    rounding,
+  )
+
   digits = Nat.parse_decimal(@number.digits, @number.digits.size) else panic("they're digits")
   (regions, exponent) = if @is_share {
     (known, @number.exponent - 2)
@@ -36,15 +46,28 @@ fn Limit.rounded(self, known: Size, rounding: Round) -> Integer {
     (1, @number.exponent)
   }
 
-  ten = Integer.from_int(10)
-  top = digits.to_integer().mul_int(regions).mul(ten.pow(max(exponent, 0)))
-  top.div_rounded(ten.pow(max(-exponent, 0)), rounding) else panic("a power of ten isn't zero")
+  prove exponent == exact.exponent and digits.value() * regions == exact.count
+  top = digits.to_integer().mul_int(regions).mul(power_of_ten(max(exponent, 0)))
+  bottom = power_of_ten(max(-exponent, 0))
+  prove bottom.value() == Int(10).power(-exact.exponent)
+  prove not bottom.negative and bottom.magnitude.value() == bottom.value()
+  prove top.value() == exact.in_units(0)
+  top.div_rounded(bottom, rounding) else panic("a power of ten isn't zero")
+}
+
+fn power_of_ten(zeros: Size) -> Integer {
+  claim result.value() == Int(10).power(zeros)
+
+  proof powers_agree(zeros)
+  Integer.from_int(10).pow(zeros)
 }
 
 pub fn Limit.as_minimum(self, known: Size) -> Integer {
   claim every size: Int { (size < result.value()) == @is_more_than(size, known) }
 
-  @rounded(known, :ceiling)
+  count = @rounded(known, :ceiling)
+  proof rounding_keeps_order(count.value(), @exactly(known), :ceiling)
+  count
 }
 
 pub fn Limit.as_maximum(self, known: Size) -> Integer {
@@ -53,6 +76,7 @@ pub fn Limit.as_maximum(self, known: Size) -> Integer {
   }
 
   count = @rounded(known, :floor)
+  proof rounding_keeps_order(count.value(), @exactly(known), :floor)
   if count.sign() > 0 { count } else { Integer.from_int(1) }
 }
 

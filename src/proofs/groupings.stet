@@ -13,12 +13,12 @@ spec fn cut(figures: [Int], boundary: Int) -> Int {
 
 // Each band has a figure, so its upper cut is above its lower one.
 proof fn band_has_figure(outline: Outline, boundaries: [Int], band: Int) {
-  require keeps_rules(outline.brief, boundaries), 0 <= band <= boundaries.size
+  require keeps_basic_rules(outline.brief, boundaries), 0 <= band <= boundaries.size
   claim any figure in outline.figures { is_between(boundaries, band, figure) }
 }
 
 proof fn cuts_rise(outline: Outline, boundaries: [Int]) {
-  require keeps_rules(outline.brief, boundaries)
+  require keeps_basic_rules(outline.brief, boundaries)
   claim every i in 0..boundaries.size {
     0 < cut(outline.figures, boundaries[i]) < outline.figures.size
   }
@@ -60,27 +60,18 @@ proof fn required_band_has_figure(outline: Outline, boundaries: [Int], at: Int) 
   }
 }
 
+// The cut where a band starts, or where the last one ends.
+spec fn cut_before(outline: Outline, boundaries: [Int], band: Int) -> Int {
+  if band <= 0 { return 0 }
+  if band > boundaries.size {
+    outline.figures.size
+  } else {
+    cut(outline.figures, boundaries[band - 1])
+  }
+}
+
 spec fn cuts(outline: Outline, boundaries: [Int]) -> [Int] {
-  boundaries.map(boundary => cut(outline.figures, boundary))
-}
-
-spec fn includes(all: [Int], subset: [Int]) -> Bool {
-  every number in subset { all.has(number) }
-}
-
-spec fn are_gaps(outline: Outline, cuts: [Int]) -> Bool {
-  is_rising(cuts) and every each in cuts { 0 < each < outline.figures.size }
-}
-
-proof fn cuts_include_required(outline: Outline, legend: Legend) {
-  require legend.brief == outline.brief
-  claim are_gaps(outline, cuts(outline, legend.boundaries))
-  claim includes(cuts(outline, legend.boundaries), cuts(outline, outline.required))
-  claim are_gaps(outline, cuts(outline, outline.required))
-
-  prove includes(legend.boundaries, outline.required)
-
-  cuts_rise(outline, legend.boundaries)
+  range_list(0, boundaries.size + 2).map(band => cut_before(outline, boundaries, band))
 }
 
 proof fn cuts_decide_grouping(outline: Outline, a: Legend, b: Legend) {
@@ -92,8 +83,182 @@ proof fn cuts_decide_grouping(outline: Outline, a: Legend, b: Legend) {
     a.band_of[region] == b.band_of[region]
   } by {
     if figure is some(known) and a.band_of[region] is some(at) {
+      prove cuts(outline, a.boundaries)[at] == cuts(outline, b.boundaries)[at]
+      prove cuts(outline, a.boundaries)[at + 1] == cuts(outline, b.boundaries)[at + 1]
       prove admits(a.bands[at], known)
       prove admits(b.bands[at], known)
     }
   }
+}
+
+// In the sorted figures, those that are below a number come first.
+proof fn counts_lower_figures(brief: Brief, known: [Int], below: Int?, count: Int) {
+  spec lower = Band { from: none, below }
+
+  require is_permutation(known, brief.figures.filter_map(figure => figure))
+  require 0 <= count <= known.size,
+    every at, figure in known { admits(lower, figure) == (at < count) }
+
+  claim count == brief.count_in(lower)
+
+  prove known[..count].count(figure => admits(lower, figure)) == count
+  prove known[count..].count(figure => admits(lower, figure)) == 0
+  prove known.count(figure => admits(lower, figure)) == count
+  prove brief.figures.filter_map(figure => figure).count(figure => admits(lower, figure)) == count
+  skips_missing(brief.figures, lower)
+}
+
+proof fn skips_missing(figures: [Int?], band: Band) {
+  claim figures.filter_map(figure => figure).count(figure => admits(band, figure))
+    == figures.count(figure => figure is some(known) and admits(band, known))
+
+  if figures.size > 0 { skips_missing(figures[..figures.size - 1], band) }
+}
+
+proof fn counts_add_up(brief: Brief, low: Band, high: Band, both: Band) {
+  require every figure in brief.figures {
+    if figure is some(known) {
+      Int(admits(low, known)) + Int(admits(high, known)) == Int(admits(both, known))
+    }
+  }
+
+  claim brief.count_in(low) + brief.count_in(high) == brief.count_in(both)
+}
+
+spec fn crosses_no_wall(outline: Outline, start: Int, end: Int) -> Bool {
+  require 0 <= start < end <= outline.figures.size
+
+  every boundary in outline.required {
+    not outline.figures[start] < boundary <= outline.figures[end - 1]
+  }
+}
+
+// A band may go from one cut to the other.
+spec fn may_span(outline: Outline, limits: Limits, start: Int, end: Int) -> Bool {
+  if not 0 <= start < end <= outline.figures.size { return false }
+  size = outline.below[end] - outline.below[start]
+  size >= limits.min_regions
+    and (size <= limits.max_regions or end == start + 1)
+    and crosses_no_wall(outline, start, end)
+}
+
+spec fn covers_starts(outline: Outline, limits: Limits, end: Int, range: Starts) -> Bool {
+  0 <= range.first <= range.stop <= end and every start in 0..end {
+    if may_span(outline, limits, start, end) { range.first <= start < range.stop }
+  }
+}
+
+proof fn band_may_span(outline: Outline, limits: Limits, boundaries: [Int], band: Int) {
+  require keeps_rules_with(outline.brief, limits, boundaries), 0 <= band <= boundaries.size
+
+  spec start = cut_before(outline, boundaries, band)
+  spec end = cut_before(outline, boundaries, band + 1)
+  claim may_span(outline, limits, start, end)
+
+  figures = outline.figures
+  own = band_at(boundaries, band)
+  band_has_figure(outline, boundaries, band)
+  prove every at, figure in figures { admits(own, figure) == (start <= at < end) }
+  prove start < end
+  counts_add_up(outline.brief, Band { from: none, below: figures.get(start) }, own, Band {
+    from: none,
+    below: figures.get(end),
+  })
+
+  prove outline.brief.is_within(limits, own)
+  prove outline.brief.figures.has(figures[start]) and outline.brief.figures.has(figures[end - 1])
+  prove if outline.brief.has_one_figure_in(own) { figures[start] == figures[end - 1] }
+  prove every boundary in boundaries { not figures[start] < boundary <= figures[end - 1] }
+  prove every boundary in outline.required { boundaries.has(boundary) }
+}
+
+spec fn covers_bands(outline: Outline, limits: Limits, starts: [Starts]) -> Bool {
+  starts.size == outline.below.size
+    and every end, range in starts { covers_starts(outline, limits, end, range) }
+}
+
+proof fn cuts_are_path(outline: Outline, limits: Limits, starts: [Starts], boundaries: [Int]) {
+  require covers_bands(outline, limits, starts), keeps_rules_with(outline.brief, limits, boundaries)
+  claim is_path(starts, outline.brief.band_count, cuts(outline, boundaries))
+
+  path = cuts(outline, boundaries)
+  prove every at in 1..path.size {
+    starts[path[at]].first <= path[at - 1] < starts[path[at]].stop
+  } by {
+    band_may_span(outline, limits, boundaries, at - 1)
+  }
+}
+
+// The count covers any three legends that keep the limits, as often as their cuts differ.
+spec fn is_never_too_low(outline: Outline, limits: Limits, count: Int) -> Bool {
+  every a: List<Int> {
+    every b: List<Int> {
+      every c: List<Int> { counts_these(outline, limits, count, a, b, c) }
+    }
+  }
+}
+
+spec fn counts_these(
+  outline: Outline,
+  limits: Limits,
+  count: Int,
+  a: [Int],
+  b: [Int],
+  c: [Int],
+) -> Bool {
+  (x, y, z) = (cuts(outline, a), cuts(outline, b), cuts(outline, c))
+  not all_keep(outline.brief, limits, a, b, c) or count >= 1 + Int(x != y) + Int(x != z and y != z)
+}
+
+spec fn all_keep(brief: Brief, limits: Limits, a: [Int], b: [Int], c: [Int]) -> Bool {
+  keeps_rules_with(brief, limits, a)
+    and keeps_rules_with(brief, limits, b)
+    and keeps_rules_with(brief, limits, c)
+}
+
+proof fn paths_count_groupings(outline: Outline, limits: Limits, starts: [Starts]) {
+  require covers_bands(outline, limits, starts), are_ranges(starts)
+
+  spec steps = outline.brief.band_count
+  spec count = ways_to(starts, steps)[starts.size - 1]
+  claim is_never_too_low(outline, limits, count)
+  claim if count <= 0 { is_impossible_with(outline.brief, limits) }
+
+  prove every a: List<Int> {
+    every b: List<Int> {
+      every c: List<Int> { counts_these(outline, limits, count, a, b, c) }
+    }
+  } by {
+    if all_keep(outline.brief, limits, a, b, c) {
+      cuts_are_path(outline, limits, starts, a)
+      cuts_are_path(outline, limits, starts, b)
+      cuts_are_path(outline, limits, starts, c)
+      none_is_missed(starts, steps, cuts(outline, a), cuts(outline, b), cuts(outline, c))
+    }
+  }
+
+  prove every a: List<Int> {
+    if keeps_rules_with(outline.brief, limits, a) { count > 0 }
+  } by {
+    prove counts_these(outline, limits, count, a, a, a)
+  }
+}
+
+// `a` and `b` are the same if there's only one grouping.
+proof fn no_other_grouping(outline: Outline, a: Legend, b: Legend, other: Legend, count: Int) {
+  require a.brief == outline.brief, b.brief == outline.brief, other.brief == outline.brief
+  require is_never_too_low(outline, outline.brief.limits, count),
+    count == 1 + Int(a.band_of != b.band_of)
+  claim a.band_of == other.band_of or b.band_of == other.band_of
+
+  prove counts_these(
+    outline, outline.brief.limits, count, a.boundaries, b.boundaries, other.boundaries,
+  )
+  prove all_keep(outline.brief, outline.brief.limits, a.boundaries, b.boundaries, other.boundaries)
+
+  (x, y, z) =
+    (cuts(outline, a.boundaries), cuts(outline, b.boundaries), cuts(outline, other.boundaries))
+  if x == y { cuts_decide_grouping(outline, a, b) }
+  if x == z { cuts_decide_grouping(outline, a, other) }
+  if y == z { cuts_decide_grouping(outline, b, other) }
 }
