@@ -59,7 +59,6 @@ pub proof fn keeps_typed_limits(map: Atlas, choice: Int, at: Int) {
   prove band == legend.band_at(map.offer.choices[choice].legend.boundaries, at)
   prove brief.is_within(brief.limits, band)
   prove 0 < brief.count_in(band) <= brief.figures.size
-  prove brief.has_one_figure_in(band) or brief.count_in(band) > 1
 }
 
 // No legend can keep the rules.

@@ -186,8 +186,6 @@ fn Outline.largest_minimum(self) -> Int {
 
   var kept = 1, broken = @brief.limits.min_regions
   while broken - kept > 1 {
-    invariant is_impossible_with(@brief, Limits { min_regions: broken })
-
     middle = kept + (broken - kept) / 2
     if @can_keep(Limits { min_regions: middle }) { kept = middle } else { broken = middle }
   }
@@ -202,8 +200,6 @@ fn Outline.smallest_maximum(self) -> Int {
 
   var broken = @brief.limits.max_regions, kept = @below[@figures.size]
   while kept - broken > 1 {
-    invariant is_impossible_with(@brief, Limits { ..@brief.limits, max_regions: broken })
-
     middle = broken + (kept - broken) / 2
     if @can_keep(Limits { ..@brief.limits, max_regions: middle }) {
       kept = middle

@@ -49,7 +49,6 @@ fn Limit.rounded(self, known: Size, rounding: Round) -> Integer {
   prove exponent == exact.exponent and digits.value() * regions == exact.count
   top = digits.to_integer().mul_int(regions).mul(power_of_ten(max(exponent, 0)))
   bottom = power_of_ten(max(-exponent, 0))
-  prove bottom.value() == Int(10).power(-exact.exponent)
   prove not bottom.negative and bottom.magnitude.value() == bottom.value()
   prove top.value() == exact.in_units(0)
   top.div_rounded(bottom, rounding) else panic("a power of ten isn't zero")
@@ -66,7 +65,7 @@ pub fn Limit.as_minimum(self, known: Size) -> Integer {
   claim every size: Int { (size < result.value()) == @is_more_than(size, known) }
 
   count = @rounded(known, :ceiling)
-  proof rounding_keeps_order(count.value(), @exactly(known), :ceiling)
+  proof rounding_keeps_order(count.value(), @exactly(known), :ceiling)  // Sizes are whole.
   count
 }
 

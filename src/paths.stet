@@ -60,11 +60,7 @@ fn running_totals(numbers: [Int]) -> List<Int> {
   claim every at, total in result { total == numbers[..at].sum() }
 
   var totals = List.filled(numbers.size + 1, 0)
-  for at, number in numbers {
-    invariant every done in 0..at + 1 { totals[done] == numbers[..done].sum() }
-
-    totals[at + 1] = totals[at] + number
-  }
+  for at, number in numbers { totals[at + 1] = totals[at] + number }
 
   totals
 }

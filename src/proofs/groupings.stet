@@ -102,8 +102,6 @@ proof fn counts_lower_figures(brief: Brief, known: [Int], below: Int?, count: In
   claim count == brief.count_in(lower)
 
   prove known[..count].count(figure => admits(lower, figure)) == count
-  prove known[count..].count(figure => admits(lower, figure)) == 0
-  prove known.count(figure => admits(lower, figure)) == count
   prove brief.figures.filter_map(figure => figure).count(figure => admits(lower, figure)) == count
   skips_missing(brief.figures, lower)
 }
@@ -157,18 +155,15 @@ proof fn band_may_span(outline: Outline, limits: Limits, boundaries: [Int], band
 
   figures = outline.figures
   own = band_at(boundaries, band)
-  band_has_figure(outline, boundaries, band)
+
+  // The band has just the figures between its cuts, so its size is the difference of two counts.
   prove every at, figure in figures { admits(own, figure) == (start <= at < end) }
-  prove start < end
   counts_add_up(outline.brief, Band { from: none, below: figures.get(start) }, own, Band {
     from: none,
     below: figures.get(end),
   })
 
-  prove outline.brief.is_within(limits, own)
   prove outline.brief.figures.has(figures[start]) and outline.brief.figures.has(figures[end - 1])
-  prove if outline.brief.has_one_figure_in(own) { figures[start] == figures[end - 1] }
-  prove every boundary in boundaries { not figures[start] < boundary <= figures[end - 1] }
   prove every boundary in outline.required { boundaries.has(boundary) }
 }
 
@@ -230,17 +225,12 @@ proof fn paths_count_groupings(outline: Outline, limits: Limits, starts: [Starts
     }
   } by {
     if all_keep(outline.brief, limits, a, b, c) {
+      // Each legend's cuts are a path.
       cuts_are_path(outline, limits, starts, a)
       cuts_are_path(outline, limits, starts, b)
       cuts_are_path(outline, limits, starts, c)
       none_is_missed(starts, steps, cuts(outline, a), cuts(outline, b), cuts(outline, c))
     }
-  }
-
-  prove every a: List<Int> {
-    if keeps_rules_with(outline.brief, limits, a) { count > 0 }
-  } by {
-    prove counts_these(outline, limits, count, a, a, a)
   }
 }
 
@@ -254,7 +244,6 @@ proof fn no_other_grouping(outline: Outline, a: Legend, b: Legend, other: Legend
   prove counts_these(
     outline, outline.brief.limits, count, a.boundaries, b.boundaries, other.boundaries,
   )
-  prove all_keep(outline.brief, outline.brief.limits, a.boundaries, b.boundaries, other.boundaries)
 
   (x, y, z) =
     (cuts(outline, a.boundaries), cuts(outline, b.boundaries), cuts(outline, other.boundaries))

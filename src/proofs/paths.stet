@@ -66,10 +66,5 @@ proof fn none_is_negative(starts: [Starts], steps: Int) {
   require are_ranges(starts)
   claim every count in ways_to(starts, steps) { count >= 0 }
 
-  if steps > 0 {
-    none_is_negative(starts, steps - 1)
-    prove every place, range in starts { ways_to(starts, steps)[place] >= 0 } by {
-      sum_covers(ways_to(starts, steps - 1), range.first, range.stop, -1, -1, -1)
-    }
-  }
+  if steps > 0 { none_is_negative(starts, steps - 1) }
 }
