@@ -40,6 +40,8 @@ legend. Color the regions by those bands, since an unrounded value may be across
 | `-p`, `--precision STEP` | What figures are rounded to: a power of ten, such as 0.1, 1 or 10. Required. |
 | `-b`, `--bands N` | How many bands the map has. The default is 5. |
 | `-r`, `--require BOUNDARY` | A boundary that has to appear, with the decimal places that you type. Can be repeated. |
+| `--min-regions LIMIT` | The fewest regions that a band may have: a count, or a share such as 12.5%. |
+| `--max-regions LIMIT` | The most that it may have, unless its figures are all equal. |
 | `--name COLUMN` | The column of region names, if it isn't the first. |
 | `--value COLUMN` | The column of values, if the file has more than two or its heading isn't a word. |
 | `--missing MARK` | A cell that means no data, besides a blank, NA and N/A. Can be repeated. |
@@ -54,6 +56,20 @@ The file can be `-` for standard input. The exit code is 1 if no legend can keep
 bad option or file, and 3 if Python failed or gave a wrong answer, or the output was lost. It's also
 2 if main.foreign is missing, and 141 if the output is a pipe that closes early.
 
+## Limiting a band's regions
+If skewed data gives you a map of one color, say how full a band may be:
+
+    tmp/main examples/rents.csv --precision 1 --min-regions 3 --max-regions 25%
+
+The comparison then begins with `Regions in a band: at least 3, at most 5`. A share is of the regions
+that have a value. A minimum rounds up, and a maximum rounds down, but never below 1. "No data" has
+no limit. If more regions share a figure than the maximum, they get a band to themselves, and the
+comparison says so. The CSV has no added lines.
+
+Limits that can't be kept are refused, with advice such as `Try --max-regions 4`. If the minimum
+can't be kept even with no maximum, the advice is the largest minimum that could be. Otherwise it's
+the smallest maximum that can be kept along with your minimum.
+
 ## How it chooses
 Python rounds the values with `decimal`, and finds boundaries by dynamic programming with
 `fractions`. A legend's *spread* is the sum of each figure's squared distance from its band's mean.
@@ -65,9 +81,12 @@ Its *fit* is the share of the spread that it removes, compared with a single ban
 - **Roundest** accepts 100% more for the same.
 - Where those agree, the next best balanced legends are offered as **runners-up**.
 
+With limits, only the legends that keep them compete, so the least spread is the least of theirs.
+
 Time depends on the number of different figures. Five bands take under a second for 85,000 rents
 to the dollar, and about 11 seconds if nearly all their figures differ. More bands take longer,
-most of all with runners-up: 12 bands of 30,000 different figures took 48 seconds.
+most of all with runners-up: 12 bands of 30,000 different figures took 48 seconds. Limits add little
+to that, and with five bands it takes under a second to refuse them.
 
 ## What's checked on every run
 Nothing is proved about the Python code. Its answers are checked, and one that fails ends the run
@@ -87,11 +106,15 @@ with no legend.
 - Each region with a value is in exactly one band. Its figure is within that band's bounds, and no
   other's. A higher figure never has a lower band, and equal figures share one.
 - There are as many bands as you asked for, with no gap between them, and none is empty.
+- Each band has at least your minimum of regions, and at most your maximum unless its figures are
+  all equal. A share is worked out exactly.
 - A region has no figure and no band if, and only if, its value was read as missing.
 - One band ends and the next begins at exactly each number that you required.
 
 No two of the legends group the regions alike. Fewer than three are offered only if no other
-grouping keeps the rules, and a request is called impossible only if none does.
+grouping keeps the rules and your limits, and a request is called impossible only if none does.
+When a limit is worked out to advise, no stricter one could be kept. That the advised one can be kept
+is only tested.
 
 In what's printed:
 
@@ -116,12 +139,14 @@ with the places that you typed.
 ## What's only tested
 - **Reading:** the options, finding the file's rows and columns, which spellings of a number are
   accepted, and numbers with a plus sign, an exponent or no digit before the point, including
-  their places.
+  their places. That goes for limits too.
 - **The search:** that it finds legends whenever any exist, and that they're the best of their
-  styles, are compared with trying every legend on small inputs.
+  styles, are compared with trying every legend on small inputs. So are which limit is blamed, and
+  that limits are refused whenever they can't be kept.
 - **The rest of the printing:** putting the comparison's rows into tables, the headings of both
   outputs, commas, the number of places in a figure or a chosen boundary, and the list of regions
   that round across a required boundary. On drawn requests, a test works out every cell of both
-  outputs from the printed boundaries' values alone.
+  outputs from the printed boundaries' values alone. The lines that give the limits, and the figures
+  that are over the maximum, are tested on examples.
 - **The exit codes and messages,** including which reason is given for an impossible request, how a
   boundary is quoted, and which number is blamed for passing the limit of 18 digits.
