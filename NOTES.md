@@ -1,10 +1,16 @@
 # Notes
 
+## Open question
+Where should a closed label end if the next band starts at a required boundary that's between two
+figures? It ends at the highest figure that could be printed below it. At a precision of 1, "900 to
+1,187" comes before "1,187.43 to 1,399". Taking a whole step off would give 1,186.43, which a figure
+of 1,187 would contradict, and 1,187.42 wouldn't have the figures' places.
+
 ## Rules that must always hold
 1. Every region with a known value is in exactly one band.
 2. No band is empty.
 3. However many places a label shows, it reads as exactly its band's bounds, so no printed figure
-   contradicts it.
+   contradicts it. A closed label's end is the highest figure that could be printed in its band.
 4. A missing value is never shown as zero or given a band, and a zero is never shown as missing. The
    one exception is `--missing 0`, which shows every zero as missing.
 5. Every boundary that I require is in every legend, with the decimal places that I typed.
@@ -13,6 +19,8 @@
    its figures are equal.
 8. A request is called impossible, or given fewer than three legends, only if no other grouping keeps
    the rules and my limits.
+9. `--closed-labels` changes only the labels. I'm offered the same legends, with the same counts and
+   fits, and every region is in the same band.
 
 ## Other rules
 - A legend's band counts are how many regions each band has.
@@ -23,9 +31,12 @@
   precision. One that's given twice is one boundary, with the most places. One with an exponent is
   written out in the fewest places. It gets commas and a leading zero, like any other number.
 - A request that can't keep the rules is refused, with the reason. No boundary or band is dropped.
-- If any of a legend's boundaries, required or chosen, is printed with a decimal point, those that
-  the program chose have as many places as the figures. Otherwise they're whole. Each legend is
-  taken by itself, and has the same labels in the comparison and the CSV.
+- With `--closed-labels`, or if any of a legend's boundaries, required or chosen, is printed with a
+  decimal point, those that the program chose have as many places as the figures. Otherwise they're
+  whole. Each legend is taken by itself, and has the same labels in the comparison and the CSV.
+- With `--closed-labels`, a band between two boundaries is "START to END", and its end is printed
+  like a figure. If the two are the same number, even with different places, it's the start alone.
+- A refusal quotes a band as "1,000 to under 1,100", even with `--closed-labels`.
 - Halves round away from zero, and zero is printed with no sign.
 - A figure that's on a boundary is in the band above it.
 - Groups are measured by their printed figures, and every region counts equally.
