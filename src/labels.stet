@@ -8,6 +8,11 @@ import ./reading { as_read, belongs_under, bounds_in, spells }
 import ./scale { Scale }
 import ./typed { TypedNumber, as_typed, has_typed_places }
 
+// How a band between two boundaries is labeled.
+pub type LabelForm =
+  | half_open  // 900 to under 1,200
+  | closed     // 900 to 1,199
+
 pub const missing_label = "No data"
 
 pub fn letter(choice: Int) -> Text { "{Char(u8('A' + choice))}" }
@@ -17,15 +22,23 @@ pub fn band_number(band: Int?) -> Text {
   if band is some(at) { "{at + 1}" } else { "" }
 }
 
-// Returns each band's label. If any boundary shows a decimal point, the chosen ones match the
-// figures.
-pub fn labels_of(legend: Legend, scale: Scale, required: [TypedNumber]) -> List<Text> {
+// Returns each band's label. If the labels are closed, or any boundary shows a decimal point, the
+// chosen boundaries match the figures.
+pub fn labels_of(
+  legend: Legend,
+  scale: Scale,
+  required: [TypedNumber],
+  form: LabelForm,
+) -> List<Text> {
   claim are_labels_of(result, legend, scale, required)
 
   has_point =
     legend.boundaries.any(boundary => boundary_text(boundary, scale, required, 0).has('.'))
-  chosen_places = if has_point { -scale.step } else { 0 }
-  legend.bands.map(band => label(band, scale, required, chosen_places))
+  chosen_places = if form is :closed or has_point { -scale.step } else { 0 }
+  legend.bands.map(band => match form {
+    :half_open => label(band, scale, required, chosen_places)
+    :closed => closed_label(band, scale, required, chosen_places)
+  })
 }
 
 // Each label says which side its boundaries are on, so no figure can seem to fit two.
@@ -41,6 +54,15 @@ pub fn label(band: Band, scale: Scale, required: [TypedNumber], chosen_places: I
     (some(low), some(high)) => "{low} to under {high}"
     (some(low), none) => "{low} or more"
   }
+}
+
+fn closed_label(band: Band, scale: Scale, required: [TypedNumber], chosen_places: Int) -> Text {
+  Band { from: some(start), below: some(next_start) } =
+    band else return label(band, scale, required, chosen_places)
+  end = scale.figure_below(next_start)
+  low = boundary_text(start, scale, required, chosen_places)
+  high = scale.figure_text(end)
+  if start == end { low } else { "{low} to {high}" }
 }
 
 fn boundary_text(boundary: Int, scale: Scale, required: [TypedNumber], chosen_places: Int) -> Text {

@@ -4,6 +4,7 @@ import io
 import system
 import tasks
 import ./atlas { Atlas }
+import ./labels { LabelForm }
 import ./legend { BandCount }
 import ./limit { Limit, TypedLimits }
 import ./map_table
@@ -24,6 +25,7 @@ data Options {
   name: Text?,  // the column of region names, if it isn't the first
   value: Text?,  // the column of values, if the file has more than two
   missing: List<Text>,  // a cell that means no data, besides a blank, NA and N/A
+  closed_labels: Bool,  // label a band "900 to 1,199" instead of "900 to under 1,200"
   csv: Bool,  // print each region's figure and bands as CSV, for a mapping tool
 }
 
@@ -37,6 +39,10 @@ Options is cli.Cli {
   name as "--name COLUMN",
   value as "--value COLUMN",
   missing as "--missing MARK"
+}
+
+fn Options.label_form(self) -> LabelForm {
+  if @closed_labels { :closed } else { :half_open }
 }
 
 table Trouble | exit_code: u8 {
@@ -82,7 +88,7 @@ fn run(options: Options) {
         and if options.csv {
           map_table.is_region_table(output, map)
         } else {
-          output == report.comparison(map)
+          output == report.comparison(map, options.label_form())
         }
     }
   }
@@ -105,7 +111,13 @@ fn run(options: Options) {
     }
   }
 
-  output = if options.csv { map_table.region_table(map) } else { report.comparison(map) }
+  form = options.label_form()
+  output = if options.csv {
+    map_table.region_table(map, form)
+  } else {
+    report.comparison(map, form)
+  }
+
   io.with_stdout(print => print(output)) catch e {
     fail failure(:internal, "the output is incomplete: {e}")
   }

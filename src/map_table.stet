@@ -2,16 +2,18 @@
 import csv
 import ./atlas { Atlas }
 import ./labels {
-  are_labels_of, band_number, is_label_of, labels_of, letter, missing_label, reader_agrees,
+  LabelForm, are_labels_of, band_number, is_label_of, labels_of, letter, missing_label,
+  reader_agrees,
 }
 import ./legend { Legend }
 import ./reading { belongs_under }
 
 // Returns CSV with a row for each region. Names are unaltered, since they're joined to a map's.
-pub fn region_table(map: Atlas) -> Text {
+pub fn region_table(map: Atlas, form: LabelForm) -> Text {
   claim is_region_table(result, map)
 
-  wordings = map.offer.choices.map(choice => labels_of(choice.legend, map.scale, map.required))
+  wordings =
+    map.offer.choices.map(choice => labels_of(choice.legend, map.scale, map.required, form))
   var out = csv.Writer.for_programs(',', line_ending: :lf)
   headings = region_headings(map.offer.choices.size)
   out.write_row(headings)

@@ -2,14 +2,14 @@
 import unicode
 import ./atlas { Atlas }
 import ./groupings { find_crowds }
-import ./labels { band_number, is_label_of, labels_of, letter, missing_label }
+import ./labels { LabelForm, band_number, is_label_of, labels_of, letter, missing_label }
 import ./legend { Band, Legend, admits }
 import ./offer { Choice }
 
-pub fn comparison(map: Atlas) -> Text {
+pub fn comparison(map: Atlas, form: LabelForm) -> Text {
   var sections = List<Text>()
   if map.limits.has_any() { sections.push(limits_section(map)) }
-  for at, choice in map.offer.choices { sections.push(legend_section(map, at, choice)) }
+  for at, choice in map.offer.choices { sections.push(legend_section(map, at, choice, form)) }
   sections.push(contested_section(map))
   if rounding_section(map) is some(section) { sections.push(section) }
   sections.join("\n")
@@ -36,15 +36,15 @@ fn limits_section(map: Atlas) -> Text {
   section
 }
 
-fn legend_section(map: Atlas, at: Int, choice: Choice) -> Text {
-  rows = [["Band", "Label", "Regions"]] + legend_rows(choice.legend, map)
+fn legend_section(map: Atlas, at: Int, choice: Choice, form: LabelForm) -> Text {
+  rows = [["Band", "Label", "Regions"]] + legend_rows(choice.legend, map, form)
   styles = choice.styles.map(style => style.name).join(", ")
   kind = if styles.is_empty() { "runner-up" } else { styles[..] }
   heading = "Legend {letter(at)} ({kind}): fit {choice.fit / 10}.{choice.fit % 10}%"
   "{heading}\n{unicode.format_table(rows, [:right, :left, :right])}"
 }
 
-fn legend_rows(legend: Legend, map: Atlas) -> List<List<Text>> {
+fn legend_rows(legend: Legend, map: Atlas, form: LabelForm) -> List<List<Text>> {
   // There's a row for each band, in order, and then one that counts the missing values, if any.
   spec unknown = legend.brief.figures.count(figure => figure is none)
   claim result.size == legend.bands.size + Int(unknown > 0)
@@ -53,7 +53,7 @@ fn legend_rows(legend: Legend, map: Atlas) -> List<List<Text>> {
     result[legend.bands.size] is ["", "No data", count] and count == decimal_with_commas(unknown)
   }
 
-  wordings = labels_of(legend, map.scale, map.required)
+  wordings = labels_of(legend, map.scale, map.required, form)
   var rows = List.filled_by(legend.bands.size, at => band_row(legend, at, wordings[at], map))
   missing = legend.brief.figures.count(figure => figure is none)
   if missing > 0 { rows.push(["", missing_label, missing.with_commas()]) }

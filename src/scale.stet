@@ -172,6 +172,12 @@ fn Scale.is_right_count(self, answer: Int?, number: Number, step: Int) -> Bool {
   }
 }
 
+// Returns the highest figure that could be printed below a boundary, which needn't be on a step.
+pub fn Scale.figure_below(self, boundary: Int) -> Int {
+  units_per_step = 10.pow(@step - @unit)  // This fits if any figure isn't zero.
+  (boundary - 1).floor_div(units_per_step) * units_per_step
+}
+
 pub fn Scale.number(self, units: Int) -> Number { Number.of_units(units, @unit) }
 
 pub fn Scale.figure_text(self, figure: Int) -> Text {
