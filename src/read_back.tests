@@ -6,7 +6,13 @@ import server/scenarios { CommandResult, run_command }
 import ./main
 
 // Its numbers are in thousandths.
-data Request { step: Int, band_count: Int, required: List<Required>, values: List<Int?> }
+data Request {
+  step: Int,
+  band_count: Int,
+  required: List<Required>,
+  values: List<Int?>,
+  is_closed: Bool = false,
+}
 
 // `places` is how many it has to be printed with, if it's only given once.
 data Required { number: Int, typed: Text, places: Int }
@@ -102,7 +108,7 @@ fn Request.input(self) -> Text {
 
 fn Request.arguments(self) -> Text {
   boundaries = @required.map(boundary => " -r {boundary.typed}").join("")
-  "- -p {written(@step)} -b {@band_count}{boundaries}"
+  "- -p {written(@step)} -b {@band_count}{boundaries}{if @is_closed { " --closed-labels" } else { "" }}"
 }
 
 fn Request.figure(self, value: Int) -> Int {
@@ -142,7 +148,7 @@ fn band(boundaries: [Int], figure: Int) -> Int {
 
 fn Request.text_in_legend(self, boundaries: [Int], boundary: Int) -> Text {
   is_chosen = not @required_numbers().has(boundary)
-  if is_chosen and boundaries.any(each => @boundary_text(each).has('.')) {
+  if is_chosen and (@is_closed or boundaries.any(each => @boundary_text(each).has('.'))) {
     with_places(boundary, fewest_places(@step))
   } else {
     @boundary_text(boundary)
@@ -154,15 +160,22 @@ fn Request.label(self, boundaries: [Int], number: Int) -> Text {
   if boundaries.is_empty() { return "Any value" }
   if number == 1 { return "Under {texts[0]}" }
   low = texts[number - 2]
-  if number > boundaries.size { "{low} or more" } else { "{low} to under {texts[number - 1]}" }
+  if number > boundaries.size { return "{low} or more" }
+  if not @is_closed { return "{low} to under {texts[number - 1]}" }
+
+  // Walks up the steps, from below the band, for as long as the next one is in it.
+  var end = @figure(boundaries[number - 2]) - @step
+  while band(boundaries, end + @step) <= number { end += @step }
+  if end == boundaries[number - 2] { low } else { "{low} to {@figure_text(end)}" }
 }
 
 // Returns the label of the lowest range that the required boundaries alone leave with no figure.
 fn Request.empty_label(self) -> Text? {
   required = @required_numbers()
+  as_refused = Request { ..self, is_closed: false }
   filled = @figures().map(figure => band(required, figure))
   for number in 1..=required.size + 1 {
-    if filled.size > 0 and not filled.has(number) { return @label(required, number) }
+    if filled.size > 0 and not filled.has(number) { return as_refused.label(required, number) }
   }
 
   none
@@ -285,4 +298,40 @@ test "every cell of the comparison and the CSV follows from the printed boundari
   var rng = random.new(seed)
   request = draw_request(edit rng)
   scenarios.run(main.main, autostart: false, () => check_outputs(request))
+}
+
+// Returns the cells of both outputs, without those that label a band.
+fn all_but_labels(request: Request) -> Rows {
+  comparison = run_command(request.arguments(), input: request.input()).stdout
+  for_map = run_command("{request.arguments()} --csv", input: request.input()).stdout
+  var rows = without_labels(csv.rows(for_map, ','))
+  for section in comparison.split_text("\n\n") {
+    if section.starts_with("Legend") {
+      rows.push([section.lines()[0]])
+      rows.append(without_labels(cells(section)))
+    } else {
+      rows.push([section])
+    }
+  }
+
+  rows
+}
+
+// The first row has the headings. The comparison's row for "No data" is shorter, and is kept whole.
+fn without_labels(rows: Rows) -> Rows {
+  rows.map(row => List.filled_by(row.size, at => {
+    is_label = row.size == rows[0].size and rows[0][at].lower_ascii().starts_with("label")
+    if is_label { "" } else { row[at] }
+  }))
+}
+
+test "closed labels follow from the printed boundaries too, and nothing else changes" (seed: u64)
+    with scenarios {
+  var rng = random.new(seed)
+  request = draw_request(edit rng)
+  closed = Request { ..request, is_closed: true }
+  scenarios.run(main.main, autostart: false, () => {
+    check_outputs(closed)
+    expect all_but_labels(closed) == all_but_labels(request)
+  })
 }

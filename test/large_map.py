@@ -2,6 +2,7 @@
 """Runs the built program on as many regions as the US has census tracts, and checks what it prints."""
 import csv
 import io
+import math
 import os
 import random
 import re
@@ -41,6 +42,11 @@ def agrees(label, figure):
             return number(low) <= figure
 
 
+def closed(label):
+    low, is_between, high = label.partition(" to under ")
+    return f"{low} to {math.ceil(number(high)) - 1:,}" if is_between else label
+
+
 rows = list(csv.DictReader(io.StringIO(run("--csv"))))
 assert [row["region"] for row in rows] == list(cents)
 for row in rows:
@@ -52,6 +58,11 @@ for row in rows:
         figure = (rent + 50) // 100
         assert row["figure"] == f"{figure:,}", row
         assert all(agrees(label, figure) for label in labels), row
+
+closed_rows = list(csv.DictReader(io.StringIO(run("--csv", "--closed-labels"))))
+assert closed_rows == [
+    row | {f"label_{letter}": closed(row[f"label_{letter}"]) for letter in "ABC"} for row in rows
+]
 
 # The comparison that the editor reads has to match the table that the map is drawn from.
 *legends, changes = [section.splitlines()[2:] for section in run().split("\n\n")[:4]]
