@@ -4,8 +4,8 @@ part proofs/labels
 import ./amounts { Amount, equals_chain, equals_keep_order }
 import ./legend { Band, Legend, admits }
 import ./numbers { same_amount_same_number }
-import ./reading { as_read, belongs_under, bounds_in, spells }
-import ./scale { Scale }
+import ./reading { Bounds, as_read, belongs_under, bounds_in, spells }
+import ./scale { Scale, no_step_between }
 import ./typed { TypedNumber, as_typed, has_typed_places }
 
 // How a band between two boundaries is labeled.
@@ -30,7 +30,7 @@ pub fn labels_of(
   required: [TypedNumber],
   form: LabelForm,
 ) -> List<Text> {
-  claim are_labels_of(result, legend, scale, required)
+  claim are_labels_of(result, legend, scale, required, form)
 
   has_point =
     legend.boundaries.any(boundary => boundary_text(boundary, scale, required, 0).has('.'))
@@ -43,7 +43,7 @@ pub fn labels_of(
 
 // Each label says which side its boundaries are on, so no figure can seem to fit two.
 pub fn label(band: Band, scale: Scale, required: [TypedNumber], chosen_places: Int = 0) -> Text {
-  claim is_label_of(result, band, scale, required)
+  claim is_label_of(result, band, scale, required, :half_open)
 
   from = band.from.map(boundary => boundary_text(boundary, scale, required, chosen_places))
   below = band.below.map(boundary => boundary_text(boundary, scale, required, chosen_places))
@@ -57,11 +57,24 @@ pub fn label(band: Band, scale: Scale, required: [TypedNumber], chosen_places: I
 }
 
 fn closed_label(band: Band, scale: Scale, required: [TypedNumber], chosen_places: Int) -> Text {
+  claim is_label_of(result, band, scale, required, :closed)
+
   Band { from: some(start), below: some(next_start) } =
     band else return label(band, scale, required, chosen_places)
   end = scale.figure_below(next_start)
   low = boundary_text(start, scale, required, chosen_places)
   high = scale.figure_text(end)
+  proof words_of_labels(low, high)
+  prove as_read(low) is some(from)
+      and as_read(high) is some(to)
+      and from.equals(to) == (start == end)
+      and (start != end or from.equals(scale.amount(end))) by {
+    if as_read(low) is some(from) and as_read(high) is some(to) {
+      equals_keep_order(from, scale.amount(start), to, scale.amount(end))
+      equals_keep_order(to, scale.amount(end), from, scale.amount(start))
+    }
+  }
+
   if start == end { low } else { "{low} to {high}" }
 }
 
@@ -98,16 +111,37 @@ pub spec fn are_labels_of(
   legend: Legend,
   scale: Scale,
   required: [TypedNumber],
+  form: LabelForm,
 ) -> Bool {
   texts.size == legend.bands.size
-    and every at, band in legend.bands { is_label_of(texts[at], band, scale, required) }
+    and every at, band in legend.bands { is_label_of(texts[at], band, scale, required, form) }
 }
 
 // The text reads as this band's bounds, and shows a required one with its typed places.
-pub spec fn is_label_of(text: [u8], band: Band, scale: Scale, required: [TypedNumber]) -> Bool {
+pub spec fn is_label_of(
+  text: [u8],
+  band: Band,
+  scale: Scale,
+  required: [TypedNumber],
+  form: LabelForm,
+) -> Bool {
   bounds_in(text) is some(bounds)
     and is_bound(bounds.from, band.from, scale, required)
-    and is_bound(bounds.below, band.below, scale, required)
+    and if form is :closed and band.from is not none and band.below is some(next_start) {
+      ends_short_of(bounds, next_start, scale) and text.has(' ') != is_one_number(bounds)
+    } else {
+      bounds.end is none and is_bound(bounds.below, band.below, scale, required)
+    }
+}
+
+spec fn ends_short_of(bounds: Bounds, boundary: Int, scale: Scale) -> Bool {
+  bounds.below is none and bounds.end is some(end) and any last: Int {
+    scale.is_last_step_below(last, boundary) and end.equals(scale.amount(last))
+  }
+}
+
+spec fn is_one_number(bounds: Bounds) -> Bool {
+  bounds.from is some(from) and bounds.end is some(end) and from.equals(end)
 }
 
 spec fn is_bound(seen: Amount?, boundary: Int?, scale: Scale, required: [TypedNumber]) -> Bool {
@@ -128,8 +162,11 @@ pub proof fn reader_agrees(
   band: Band,
   scale: Scale,
   required: [TypedNumber],
+  form: LabelForm,
 ) {
-  require spells(figure_text, scale.amount(figure)), is_label_of(label_text, band, scale, required)
+  require spells(figure_text, scale.amount(figure)),
+    is_label_of(label_text, band, scale, required, form)
+  require form is :half_open or scale.is_on_step(figure)
   claim belongs_under(figure_text, label_text) == admits(band, figure)
 
   if as_read(figure_text) is some(seen) and bounds_in(label_text) is some(bounds) {
@@ -139,6 +176,17 @@ pub proof fn reader_agrees(
 
     if bounds.below is some(below) and band.below is some(units) {
       equals_keep_order(seen, scale.amount(figure), below, scale.amount(units))
+    }
+
+    if bounds.end is some(end) and band.below is some(units) {
+      prove every last: Int {
+        if scale.is_last_step_below(last, units) and end.equals(scale.amount(last)) {
+          end.is_below(seen) == (figure >= units)
+        }
+      } by {
+        equals_keep_order(end, scale.amount(last), seen, scale.amount(figure))
+        no_step_between(scale, figure, last, units)
+      }
     }
   }
 }

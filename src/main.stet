@@ -86,7 +86,7 @@ fn run(options: Options) {
     any Atlas.new(_, _, _, _, _) returned map {
       io.printed() is some(output)
         and if options.csv {
-          map_table.is_region_table(output, map)
+          map_table.is_region_table(output, map, options.label_form())
         } else {
           output == report.comparison(map, options.label_form())
         }

@@ -7,10 +7,11 @@ import ./labels {
 }
 import ./legend { Legend }
 import ./reading { belongs_under }
+import ./scale { rounded_is_on_step }
 
 // Returns CSV with a row for each region. Names are unaltered, since they're joined to a map's.
 pub fn region_table(map: Atlas, form: LabelForm) -> Text {
-  claim is_region_table(result, map)
+  claim is_region_table(result, map, form)
 
   wordings =
     map.offer.choices.map(choice => labels_of(choice.legend, map.scale, map.required, form))
@@ -22,9 +23,9 @@ pub fn region_table(map: Atlas, form: LabelForm) -> Text {
 
   for region in 0..map.regions.size {
     invariant rows.size == region + 1 and csv.is_written_table(out.pending_text(), rows, ',', false)
-    invariant every done in 0..region { is_region_row(rows[done + 1], map, done) }
+    invariant every done in 0..region { is_region_row(rows[done + 1], map, done, form) }
 
-    row = region_row(map, region, wordings)
+    row = region_row(map, region, wordings, form)
     spec written = out.pending_text()
     out.write_row(row)
     spec rows = rows + [row]
@@ -32,21 +33,23 @@ pub fn region_table(map: Atlas, form: LabelForm) -> Text {
   }
 
   // The rows that were written are the sheet that the claim asks for.
-  prove is_table_of(Sheet { rows }, out.pending_text(), map)
+  prove is_table_of(Sheet { rows }, out.pending_text(), map, form)
   out.take_text()
 }
 
 spec data Sheet { rows: List<List<Text>> }
 
 // Read as CSV, the text is a row of headings and then each region's row, in order.
-pub spec fn is_region_table(text: [u8], map: Atlas) -> Bool {
-  any sheet: Sheet { is_table_of(sheet, text, map) }
+pub spec fn is_region_table(text: [u8], map: Atlas, form: LabelForm) -> Bool {
+  any sheet: Sheet { is_table_of(sheet, text, map, form) }
 }
 
-spec fn is_table_of(sheet: Sheet, text: [u8], map: Atlas) -> Bool {
+spec fn is_table_of(sheet: Sheet, text: [u8], map: Atlas, form: LabelForm) -> Bool {
   csv.is_written_table(text, sheet.rows, ',', false)
     and sheet.rows.size == map.regions.size + 1
-    and every region in 0..map.regions.size { is_region_row(sheet.rows[region + 1], map, region) }
+    and every region in 0..map.regions.size {
+      is_region_row(sheet.rows[region + 1], map, region, form)
+    }
 }
 
 fn region_headings(choice_count: Int) -> List<Text> {
@@ -57,14 +60,14 @@ fn region_headings(choice_count: Int) -> List<Text> {
 }
 
 // `wordings` has each legend's labels.
-fn region_row(map: Atlas, region: Int, wordings: [List<Text>]) -> List<Text> {
+fn region_row(map: Atlas, region: Int, wordings: [List<Text>], form: LabelForm) -> List<Text> {
   require 0 <= region < map.regions.size
   proved require wordings.size == map.offer.choices.size
   proved require every at, choice in map.offer.choices {
-    are_labels_of(wordings[at], choice.legend, map.scale, map.required)
+    are_labels_of(wordings[at], choice.legend, map.scale, map.required, form)
   }
 
-  claim is_region_row(result, map, region)
+  claim is_region_row(result, map, region, form)
 
   var row: List<Text> = [map.regions[region].name, map.figure_text(region)]
   spec figure = row[1]
@@ -75,9 +78,21 @@ fn region_row(map: Atlas, region: Int, wordings: [List<Text>]) -> List<Text> {
     number = band_number(band)
     wording = if band is some(own) { wordings[at][own] } else { "{missing_label}" }
 
-    prove are_band_cells(number, wording, figure, choice.legend, region, map) by {
+    prove are_band_cells(number, wording, figure, choice.legend, region, map, form) by {
       if band is some(own) and map.offer.brief.figures[region] is some(units) {
-        reader_agrees(figure, units, wording, choice.legend.bands[own], map.scale, map.required)
+        if map.regions[region].value is some(value) {
+          rounded_is_on_step(map.scale, units, value.amount())
+        }
+
+        reader_agrees(
+          figure,
+          units,
+          wording,
+          choice.legend.bands[own],
+          map.scale,
+          map.required,
+          form,
+        )
       }
     }
 
@@ -89,7 +104,7 @@ fn region_row(map: Atlas, region: Int, wordings: [List<Text>]) -> List<Text> {
   row
 }
 
-spec fn is_region_row(row: [Text], map: Atlas, region: Int) -> Bool {
+spec fn is_region_row(row: [Text], map: Atlas, region: Int, form: LabelForm) -> Bool {
   opaque
 
   require 0 <= region < map.regions.size
@@ -99,7 +114,7 @@ spec fn is_region_row(row: [Text], map: Atlas, region: Int) -> Bool {
     and map.is_figure_text(row[1], region)
     and row[row.size - 1] == (if map.offer.depends_on_choice(region) { "yes" } else { "no" })
     and every at, choice in map.offer.choices {
-      are_band_cells(row[2 + 2 * at], row[3 + 2 * at], row[1], choice.legend, region, map)
+      are_band_cells(row[2 + 2 * at], row[3 + 2 * at], row[1], choice.legend, region, map, form)
     }
 }
 
@@ -112,11 +127,12 @@ spec fn are_band_cells(
   legend: Legend,
   region: Int,
   map: Atlas,
+  form: LabelForm,
 ) -> Bool {
   opaque
   if not 0 <= region < legend.band_of.size { return false }
   band = legend.band_of[region] else return number == "" and wording == "No data"
   number == signed_decimal(band + 1)
-    and is_label_of(wording, legend.bands[band], map.scale, map.required)
+    and is_label_of(wording, legend.bands[band], map.scale, map.required, form)
     and belongs_under(figure, wording)
 }

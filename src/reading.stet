@@ -28,7 +28,8 @@ pub spec fn spells(text: [u8], amount: Amount) -> Bool {
   not text.has(' ') and as_read(text) is some(seen) and seen.equals(amount)
 }
 
-pub spec data Bounds { from: Amount?, below: Amount? }
+// A label includes its `from` and its `end`, and leaves out its `below`.
+pub spec data Bounds { from: Amount?, below: Amount?, end: Amount? = none }
 
 pub spec fn bounds_in(label: [u8]) -> Bounds? {
   opaque
@@ -36,6 +37,8 @@ pub spec fn bounds_in(label: [u8]) -> Bounds? {
     ["Any", "value"] => Bounds { from: none, below: none }
     ["Under", below] => Bounds { from: none, below: try as_read(below) }
     [from, "to", "under", below] => Bounds { from: try as_read(from), below: try as_read(below) }
+    [from, "to", end] => Bounds { from: try as_read(from), below: none, end: try as_read(end) }
+    [only] => Bounds { from: try as_read(only), below: none, end: try as_read(only) }
     [from, "or", "more"] => Bounds { from: try as_read(from), below: none }
     else => none
   }
@@ -47,4 +50,5 @@ pub spec fn belongs_under(figure: [u8], label: [u8]) -> Bool {
     and bounds_in(label) is some(bounds)
     and not (bounds.from is some(from) and seen.is_below(from))
     and not (bounds.below is some(below) and not seen.is_below(below))
+    and not (bounds.end is some(end) and end.is_below(seen))
 }

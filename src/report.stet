@@ -48,34 +48,34 @@ fn legend_rows(legend: Legend, map: Atlas, form: LabelForm) -> List<List<Text>> 
   // There's a row for each band, in order, and then one that counts the missing values, if any.
   spec unknown = legend.brief.figures.count(figure => figure is none)
   claim result.size == legend.bands.size + Int(unknown > 0)
-  claim every at in 0..legend.bands.size { is_band_row(result[at], legend, at, map) }
+  claim every at in 0..legend.bands.size { is_band_row(result[at], legend, at, map, form) }
   claim if unknown > 0 {
     result[legend.bands.size] is ["", "No data", count] and count == decimal_with_commas(unknown)
   }
 
   wordings = labels_of(legend, map.scale, map.required, form)
-  var rows = List.filled_by(legend.bands.size, at => band_row(legend, at, wordings[at], map))
+  var rows = List.filled_by(legend.bands.size, at => band_row(legend, at, wordings[at], map, form))
   missing = legend.brief.figures.count(figure => figure is none)
   if missing > 0 { rows.push(["", missing_label, missing.with_commas()]) }
   rows
 }
 
-fn band_row(legend: Legend, at: Int, wording: Text, map: Atlas) -> List<Text> {
+fn band_row(legend: Legend, at: Int, wording: Text, map: Atlas, form: LabelForm) -> List<Text> {
   require 0 <= at < legend.bands.size
-  claim if is_label_of(wording, legend.bands[at], map.scale, map.required) {
-    is_band_row(result, legend, at, map)
+  claim if is_label_of(wording, legend.bands[at], map.scale, map.required, form) {
+    is_band_row(result, legend, at, map, form)
   }
 
   [band_number(at), wording, legend.size_of(at).with_commas()]
 }
 
 // The row has the band's number, its label, and how many figures fit that label, which isn't zero.
-spec fn is_band_row(row: [Text], legend: Legend, at: Int, map: Atlas) -> Bool {
+spec fn is_band_row(row: [Text], legend: Legend, at: Int, map: Atlas, form: LabelForm) -> Bool {
   band = legend.bands.get(at) else return false
   size = legend.brief.count_in(band)
   row is [number, wording, count]
     and number == signed_decimal(at + 1)
-    and is_label_of(wording, band, map.scale, map.required)
+    and is_label_of(wording, band, map.scale, map.required, form)
     and count == decimal_with_commas(size)
     and size > 0
 }

@@ -15,6 +15,24 @@ pub data Scale { step: Int, unit: Int } where unit <= step
 
 pub spec fn Scale.amount(self, units: Int) -> Amount { Amount { count: units, exponent: @unit } }
 
+// A figure could have this value, since it's a whole number of steps.
+pub spec fn Scale.is_on_step(self, units: Int) -> Bool { units % Int(10).power(@step - @unit) == 0 }
+
+pub spec fn Scale.is_last_step_below(self, last: Int, boundary: Int) -> Bool {
+  @is_on_step(last) and last < boundary <= last + Int(10).power(@step - @unit)
+}
+
+// No figure can fall between the last step below a boundary and the boundary itself.
+pub proof fn no_step_between(scale: Scale, figure: Int, last: Int, boundary: Int) {
+  require scale.is_on_step(figure), scale.is_last_step_below(last, boundary)
+  claim (figure <= last) == (figure < boundary)
+}
+
+pub proof fn rounded_is_on_step(scale: Scale, figure: Int, value: Amount) {
+  require scale.amount(figure).equals(value.rounded(scale.step))
+  claim scale.is_on_step(figure)
+}
+
 // Each figure is the value in the same position, rounded to a step, and is none if that's missing.
 pub spec fn Scale.are_figures_of(self, figures: [Int?], values: [Number?]) -> Bool {
   figures.size == values.size and every at, value in values {
@@ -174,6 +192,8 @@ fn Scale.is_right_count(self, answer: Int?, number: Number, step: Int) -> Bool {
 
 // Returns the highest figure that could be printed below a boundary, which needn't be on a step.
 pub fn Scale.figure_below(self, boundary: Int) -> Int {
+  claim @is_last_step_below(result, boundary)
+
   units_per_step = 10.pow(@step - @unit)  // This fits if any figure isn't zero.
   (boundary - 1).floor_div(units_per_step) * units_per_step
 }
