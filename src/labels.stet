@@ -65,6 +65,8 @@ fn closed_label(band: Band, scale: Scale, required: [TypedNumber], chosen_places
   low = boundary_text(start, scale, required, chosen_places)
   high = scale.figure_text(end)
   proof words_of_labels(low, high)
+
+  // The two texts read as one number just when they are one, and then the start reads as the end.
   prove as_read(low) is some(from)
       and as_read(high) is some(to)
       and from.equals(to) == (start == end)

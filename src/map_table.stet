@@ -80,6 +80,7 @@ fn region_row(map: Atlas, region: Int, wordings: [List<Text>], form: LabelForm) 
 
     prove are_band_cells(number, wording, figure, choice.legend, region, map, form) by {
       if band is some(own) and map.offer.brief.figures[region] is some(units) {
+        // The figure is on a step, so it can't be in the gap after a closed label's end.
         if map.regions[region].value is some(value) {
           rounded_is_on_step(map.scale, units, value.amount())
         }

@@ -13,7 +13,6 @@ proof fn words_of_labels(low: [u8], high: [u8]) {
   parts_join("to", ' ', "under")
   parts_join(low, ' ', "to under")
   parts_join(low, ' ', "to")
-  parts_join(low + " to", ' ', high)
   parts_join("or", ' ', "more")
   parts_join(low, ' ', "or more")
 }
