@@ -45,9 +45,11 @@ legend. Color the regions by those bands, since an unrounded value may be across
 | `--name COLUMN` | The column of region names, if it isn't the first. |
 | `--value COLUMN` | The column of values, if the file has more than two or its heading isn't a word. |
 | `--missing MARK` | A cell that means no data, besides a blank, NA and N/A. Can be repeated. |
+| `--closed-labels` | Labels a band "900 to 1,199" instead of "900 to under 1,200". |
 
 If any of a legend's boundaries shows a decimal point, those that the program chose get as many
-places as the figures, as in "3.0 to under 3.5". Otherwise they stay whole, as in "3 to under 5".
+places as the figures, as in "3.0 to under 3.5". Otherwise they stay whole, as in "3 to under 5",
+unless you give `--closed-labels`.
 
 The file has to start with headings. Without them, a first region whose value has a word in it, as
 in `Ash,withheld`, is taken for headings and left out.
@@ -55,6 +57,25 @@ in `Ash,withheld`, is taken for headings and left out.
 The file can be `-` for standard input. The exit code is 1 if no legend can keep the rules, 2 for a
 bad option or file, and 3 if Python failed or gave a wrong answer, or the output was lost. It's also
 2 if main.foreign is missing, and 141 if the output is a pipe that closes early.
+
+## Short labels
+For a narrow key, add `--closed-labels`. In both the comparison and the CSV, a band between two
+boundaries then ends at the highest figure that could be printed in it.
+
+| Precision | Without it | With it |
+|-|-|-|
+| 1 | 900 to under 1,200 | 900 to 1,199 |
+| 10 | 900 to under 1,200 | 900 to 1,190 |
+| 1 | 900 to under 1,187.43 | 900 to 1,187 |
+| 1 | 1,187.43 to under 1,400 | 1,187.43 to 1,399 |
+| 1 | 2 to under 3 | 2 |
+| 0.1 | 3 to under 5 | 3.0 to 4.9 |
+| 0.1 | Under 3 | Under 3.0 |
+
+Boundaries that the program chose always have as many places as the figures, and those that you
+require keep the places that you typed. The lowest band is still "Under" its boundary, and the
+highest is still "or more". Only the labels change: the legends, counts, fits and bands are the
+same, and so are refusals.
 
 ## Limiting a band's regions
 If skewed data gives you a map of one color, say how full a band may be:
@@ -120,6 +141,9 @@ In what's printed:
 
 - A figure reads as the rounded value, and a label as its band's bounds. So a reader who compares
   the two texts puts the figure in the same band as the program. src/reading.stet says how they read.
+- With `--closed-labels`, and only then, a band between two boundaries ends at the highest multiple
+  of your precision below the next band. Its label is one number just when that's also its start.
+  The reader still puts each figure in the same band as the program.
 - A band's label shows a required boundary with just the places that it was read with, or the most
   of them if you gave it twice.
 - The CSV has one row for each region, in order. The row has its name, its figure, its band's number
@@ -144,9 +168,11 @@ with the places that you typed.
   styles, are compared with trying every legend on small inputs. So are which limit is blamed, and
   that limits are refused whenever they can't be kept.
 - **The rest of the printing:** putting the comparison's rows into tables, the headings of both
-  outputs, commas, the number of places in a figure or a chosen boundary, and the list of regions
-  that round across a required boundary. On drawn requests, a test works out every cell of both
-  outputs from the printed boundaries' values alone. The lines that give the limits, and the figures
-  that are over the maximum, are tested on examples.
+  outputs, commas, the number of places in a figure, an end or a chosen boundary, and the list of
+  regions that round across a required boundary. On drawn requests, a test works out every cell of
+  both outputs from the printed boundaries' values alone. The lines that give the limits, and the
+  figures that are over the maximum, are tested on examples.
+- **That `--closed-labels` changes nothing but the labels,** by comparing drawn requests with and
+  without it. The code that finds the legends is never given the option.
 - **The exit codes and messages,** including which reason is given for an impossible request, how a
   boundary is quoted, and which number is blamed for passing the limit of 18 digits.
