@@ -42,6 +42,8 @@ Options is cli.Cli {
 }
 
 fn Options.label_form(self) -> LabelForm {
+  claim (result is :closed) == @closed_labels  // run's claims rely on this function too.
+
   if @closed_labels { :closed } else { :half_open }
 }
 
