@@ -121,7 +121,11 @@ with no legend.
   one first and none fitting better than the tightest. These two checks are only tested.
 
 ## What's proved
-`stet prove --list-claims` lists the claims. With those checks, in every legend that's offered:
+`stet prove --list-claims` lists the claims. They rely on the checks above, and are about the regions
+and options as the program read them. That it reads every row of your file, and the right cells of
+each, is only tested.
+
+In every legend that's offered:
 
 - Each figure is its own region's value, rounded to your precision, with halves away from zero.
 - Each region with a value is in exactly one band. Its figure is within that band's bounds, and no
@@ -134,39 +138,42 @@ with no legend.
 
 No two of the legends group the regions alike. Fewer than three are offered only if no other
 grouping keeps the rules and your limits, and a request is called impossible only if none does.
-When a limit is worked out to advise, no stricter one could be kept. That the advised one can be kept
-is only tested.
+When a refusal advises a limit, no stricter one could be kept. That the advised one can be kept is
+only tested.
 
-In what's printed:
+The next rules are proved of the CSV as it's printed. For the comparison, they're proved of single
+rows. Putting those under the right legend, with the form of label that you asked for, is only tested.
 
 - A figure reads as the rounded value, and a label as its band's bounds. So a reader who compares
   the two texts puts the figure in the same band as the program. src/reading.stet says how they read.
-- With `--closed-labels`, and only then, a band between two boundaries ends at the highest multiple
-  of your precision below the next band. Its label is one number just when that's also its start.
-  The reader still puts each figure in the same band as the program.
-- A band's label shows a required boundary with just the places that it was read with, or the most
-  of them if you gave it twice.
+- With `--closed-labels`, and only then, a label between two boundaries ends at the highest figure
+  that could be printed below the next band. If it starts there too, it's that number alone, and no
+  other label is.
+- A label shows a required boundary with the decimal places that you typed, or the most of them if
+  you gave it twice.
 - The CSV has one row for each region, in order. The row has its name, its figure, its band's number
   and label in each legend, and "yes" just when two legends give it different bands. A missing value
-  has no figure or number, and the label "No data". This proof goes as far as standard output.
+  has no figure or number, and the label "No data".
 - In the comparison, a band's row has its number, its label and the count of the figures that fit
   it, and "No data" counts the missing values. The regions that depend on the choice are each picked
-  once, with no others, and each one's row has its own name, figure and bands. These proofs stop at
-  the cells of a row.
+  once, with no others, and each one's row has its own name, figure and bands.
 
-In what's read, a blank cell or a `--missing` mark never becomes a number, and nor does a number
-that equals a mark. A number is missing only if you marked it. A cell that isn't a number, a
-blank, a mark, NA or N/A is refused. A number is read exactly if it's accepted, has no exponent, and
-starts with a digit or with a minus sign and a digit. A required boundary of that form is also read
-with the places that you typed.
+In reading a value:
+
+- A blank, NA, N/A or a `--missing` mark is read as missing. A number is missing only if it equals a
+  mark, and such a number never gets a band, however it's written.
+- Any other cell is read as a number or refused. Telling which is only tested, so it isn't proved
+  that `$950` or the decimal comma in `12,5` is refused.
+- If a plain number such as 950, -0.5 or 1,187.43 is accepted, it's read exactly, with its commas
+  skipped. So is a required boundary, along with its decimal places. A plain number has no plus sign
+  or exponent, and has a digit before any point.
 
 ## What's only tested
-- **Reading:** the options, finding the file's rows and columns, which spellings of a number are
-  accepted, and numbers with a plus sign, an exponent or no digit before the point, including
-  their places. That goes for limits too.
-- **The search:** that it finds legends whenever any exist, and that they're the best of their
-  styles, are compared with trying every legend on small inputs. So are which limit is blamed, and
-  that limits are refused whenever they can't be kept.
+- **Reading:** the options, finding the file's rows and columns, what's accepted as a number or a
+  limit, and the value and places of a number that isn't plain.
+- **The search:** that it finds legends whenever any exist, that they're the best of their styles,
+  and that limits which can't be kept are refused, with the right one blamed. The tests compare it
+  with trying every legend on small inputs.
 - **The rest of the printing:** putting the comparison's rows into tables, the headings of both
   outputs, commas, the number of places in a figure, an end or a chosen boundary, and the list of
   regions that round across a required boundary. On drawn requests, a test works out every cell of
