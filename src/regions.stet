@@ -15,6 +15,7 @@ pub data Layout {
 
 pub type Problem =
   | no_header
+  | other_separator
   | unclear_columns(headings: List<Text>)
   | no_such_column(name: Text, headings: List<Text>)
   | no_name(line: Int)
@@ -25,6 +26,7 @@ pub Problem is Shown {
   fn text(self) -> Text {
     match self {
       :no_header => "the first line has to be headings. If the values' heading isn't a word, give it with --value"
+      :other_separator => "a heading has a semicolon or a tab. Save the file with commas between its columns, or if it has them, give --value"
       :unclear_columns(headings) =>
         "choose two columns with --name and --value. The file has: {headings.join(", ")}"
       :no_such_column(name, headings) =>

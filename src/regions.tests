@@ -148,3 +148,52 @@ test "blank rows change nothing, and any other row has to fit the headings" (see
   misfit = pick(edit rng, ["1", "1,2", "1,2,3,4", ",,,4"])
   expect read(text + misfit, sample.layout) fails csv.ParseError { kind: :wrong_cell_count, .. }
 }
+
+// Writes the rows as some program might, with or without needless quotes, CRs and a byte-order
+// mark.
+fn export(edit rng: random.Rng, rows: [List<Text>], separator: Str) -> Text {
+  quotes_all = rng.below(3) == 0
+  ending = pick(edit rng, ["\n", "\r\n"])
+  lines = rows.map(
+    row => row
+      .map(cell => {
+        if quotes_all or cell.contains(separator) or cell.has('\n') { "\"{cell}\"" } else { cell }
+      })
+      .join(separator)
+  )
+  pick(edit rng, ["", "\u{feff}", ending]) + lines.join(ending) + pick(edit rng, ["", ending])
+}
+
+test "a file is read rightly if commas separate it, and is otherwise refused" (seed: u64) {
+  var rng = random.new(seed)
+  headings: List<Text> = [
+    pick(edit rng, ["", "town", "town, ward", "town\nor ward"]),
+    pick(edit rng, ["rent", "rent, net", "rent,\nnet", "rent, net, net"]),
+  ]
+  name = pick(edit rng, ["Ash", "Ash, North", "Ash; North", "Ash\tNorth"])
+  rent = 650 * rng.below(4)
+  rows: List<List<Text>> = [headings, [name, rent.with_commas()]]
+  expect read(export(edit rng, rows, ","), Layout {}) == [known(name, rent)]
+  for separator in [";", "\t"] {
+    expect read(export(edit rng, rows, separator), Layout {}) fails Problem.other_separator
+  }
+}
+
+test "a semicolon or a tab anywhere in the headings needs the values' column named" (seed: u64) {
+  var rng = random.new(seed)
+  var headings: List<Text> = ["town", "net\nrent"]
+  edit marked = headings[rng.below(2)]
+  at = rng.below(marked.size + 1)
+  marked.insert(at, pick(edit rng, [";", "\t"]))
+
+  text = export(edit rng, [headings, ["Ash", "950"]], ",")
+  expect read(text, Layout {}) fails Problem.other_separator
+  expect read(text, Layout { name_column: headings[0] }) fails Problem.other_separator
+  expect read(text, Layout { value_column: headings[1] }) == [known("Ash", 950)]
+}
+
+test "a semicolon or a tab that's above or below the headings isn't blamed" {
+  expect read("\t,\t\ntown,rent\nAsh,950\n", Layout {}) == [known("Ash", 950)]
+  damaged = each("\t\ntown,\"rent\"s\nAsh;,1\n", "town,\"rent\nAsh;,1\n", "town,rent\rAsh;,1\r")
+  expect read(damaged, Layout {}) fails csv.ParseError { .. }
+}
