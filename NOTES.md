@@ -60,6 +60,8 @@ of 1,187 would contradict, and 1,187.42 wouldn't have the figures' places.
   or repeated name, or a value that's neither a number nor marked as missing, stops the run. So does a
   row with more or fewer cells than the headings, or a repeated heading that isn't blank.
 - `--value` is optional for a file of two columns.
+- Without `--value`, a semicolon or a tab in the headings is blamed before their number, their
+  wording or a misplaced quote, as in `"Kreis";"Miete"`. A blank row above them may have tabs.
 - If the values' heading has no letter, as in 2025-26 or %, or reads as a value, it has to be given
   with `--value`. Otherwise the file is taken to have no headings, and is refused.
 - A number may have commas between thousands, and an exponent from -999 to 999. A decimal comma is

@@ -51,12 +51,16 @@ If any of a legend's boundaries shows a decimal point, those that the program ch
 places as the figures, as in "3.0 to under 3.5". Otherwise they stay whole, as in "3 to under 5",
 unless you give `--closed-labels`.
 
-The file has to start with headings. Without them, a first region whose value has a word in it, as
-in `Ash,withheld`, is taken for headings and left out.
-
 The file can be `-` for standard input. The exit code is 1 if no legend can keep the rules, 2 for a
 bad option or file, and 3 if Python failed or gave a wrong answer, or the output was lost. It's also
 2 if main.foreign is missing, and 141 if the output is a pipe that closes early.
+
+## The file
+The file has to start with headings. Without them, a first region whose value has a word in it, as
+in `Ash,withheld`, is taken for headings and left out.
+
+Its columns have to be separated by commas. Without `--value`, it's refused if its headings have a
+semicolon or a tab anywhere, even in quotes. If one really belongs to a heading, give `--value`.
 
 ## Short labels
 For a narrow key, add `--closed-labels`. In both the comparison and the CSV, a band between two

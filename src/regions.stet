@@ -42,7 +42,7 @@ pub Problem is Shown {
 pub fn read(text: Str, layout: Layout) -> List<Region> {
   // A named_reader would refuse a blank row for its width, or take one for the headings.
   var reader = csv.reader(text, ',')
-  headings = read_headings(edit reader)
+  headings = read_headings(edit reader, text, layout)
   (name_at, value_at) = find_columns(headings, layout)
 
   var regions = List<Region>(), line_of_name = Map<Text, Int>()
@@ -71,8 +71,18 @@ fn next_filled_row(edit reader: csv.Reader) -> Bool {
   false
 }
 
-fn read_headings(edit reader: csv.Reader) -> List<Text> {
-  if not next_filled_row(edit reader) { fail Problem.no_header }
+fn read_headings(edit reader: csv.Reader, text: Str, layout: Layout) -> List<Text> {
+  has_headings = next_filled_row(edit reader) catch e {
+    // In "Kreis";"Miete", the quotes only look wrong because the separator isn't a comma.
+    if e.kind is :bare_quote | :text_after_quote {
+      check_separator(text.lines()[reader.line - 1..e.line], layout)
+    }
+
+    fail e
+  }
+
+  if not has_headings { fail Problem.no_header }
+  check_separator(reader.row, layout)  // Trimming would hide a tab at a heading's edge.
 
   headings = reader.row.map(cell => "{unicode.trim(cell)}")
   named = headings.filter(heading => not heading.is_empty())
@@ -81,6 +91,13 @@ fn read_headings(edit reader: csv.Reader) -> List<Text> {
   }
 
   headings
+}
+
+// A file of semicolons or tabs can have one comma on every line, and so pass for two columns.
+fn check_separator(headings: [Str], layout: Layout) {
+  if layout.value_column is none and headings.any(text => text.has(';') or text.has('\t')) {
+    fail Problem.other_separator
+  }
 }
 
 // Returns the positions of the names and of the values. The values' column has to be named if the
