@@ -24,3 +24,12 @@ test "a file of tabs doesn't lose its thousands" with scenarios {
   input = "\trent, monthly\nAsh\t1,950\nBay\t2,100\n"
   check_refuses("--precision 1 --bands 2 --csv", input, other_separator)
 }
+
+test "ditto marks don't lose a region" with scenarios {
+  input = "region,rent,source\nAsh,900,ONS\nBay,1000,\"\nCam,2100,\"\nDee,1200,VOA\n"
+  check_refuses(
+    "--precision 1 --bands 2 --value rent --csv",
+    input,
+    "line 3: a cell runs on to the next line. Check its quotes",
+  )
+}
