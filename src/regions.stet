@@ -18,6 +18,7 @@ pub type Problem =
   | other_separator
   | unclear_columns(headings: List<Text>)
   | no_such_column(name: Text, headings: List<Text>)
+  | runs_on(line: Int)
   | no_name(line: Int)
   | repeated_name(line: Int, name: Text, first_line: Int)
   | not_a_number(line: Int, cell: Text)
@@ -31,6 +32,7 @@ pub Problem is Shown {
         "choose two columns with --name and --value. The file has: {headings.join(", ")}"
       :no_such_column(name, headings) =>
         "there's no column named \"{name}\". The file has: {headings.join(", ")}"
+      :runs_on(line) => "line {line}: a cell runs on to the next line. Check its quotes"
       :no_name(line) => "line {line}: the region has no name"
       :repeated_name(line, name, first_line) => "line {line}: {name} is also on line {first_line}"
       :not_a_number(line, cell) =>

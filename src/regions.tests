@@ -197,3 +197,60 @@ test "a semicolon or a tab that's above or below the headings isn't blamed" {
   damaged = each("\t\ntown,\"rent\"s\nAsh;,1\n", "town,\"rent\nAsh;,1\n", "town,rent\rAsh;,1\r")
   expect read(damaged, Layout {}) fails csv.ParseError { .. }
 }
+
+test "whatever its quotes, a file that's accepted has a region for each line that isn't blank" {
+  notes = ["", "ONS", `"`, `""`, `"ONS`, `ONS"`, `"ONS, 2026"`, `"""`, `""""`]
+  names = ["Ash", "Bay", "Cam"]
+  (note_at, ending) = (each(0..3), each("\n", "\r\n", "\n,,\n"))
+  for code in 0..notes.size.pow(names.size) {
+    var rows: List<List<Text>> = [["town", "rent"]]
+    rows[0].insert(note_at, "note")
+    for at, name in names {
+      var row: List<Text> = [name, "950"]
+      row.insert(note_at, notes[code / notes.size.pow(at) % notes.size])
+      rows.push(row)
+    }
+
+    lines = rows.map(row => row.join(","))
+    found = read(lines.join(ending), Layout { name_column: "town", value_column: "rent" }) catch _ {
+      expect lines.any(line => line.count("\"") % 2 == 1)
+      continue
+    }
+
+    expect found == names.map(name => known(name, 950))
+  }
+}
+
+test "a row of several lines is refused at its first, whatever else is wrong with it" (seed: u64) {
+  var rng = random.new(seed)
+  var sample = draw_sample(edit rng)
+
+  // A heading or a blank row may take more than one line.
+  sample.rows[0][rng.below(3)].add(pick(edit rng, ["", "\n", "\r\n"]))
+  sample.rows.insert(rng.below(sample.rows.size + 1), ["", pick(edit rng, ["", "\n", " \r\n\n"])])
+  above = as_csv(sample.rows)
+  expect read(above, sample.layout) == sample.regions
+
+  var row = List.filled_by(1 + rng.below(4), _ => pick(edit rng, ["", "Ward 0", "Elm", "950"]))
+  row[rng.below(row.size)] = pick(edit rng, ["Ward 0", "950"])
+  edit broken = row[rng.below(row.size)]
+  at = rng.below(broken.size + 1)
+  broken.insert(at, pick(edit rng, ["\n", "\r\n", "\n\n"]))
+
+  text = above + as_csv([row]).trim_suffix("\r\n") + pick(edit rng, ["", "\n", "x\n", ",x\"\n"])
+  _ = read(text, sample.layout) catch Problem(problem) {
+    expect problem == :runs_on(above.count("\n") + 1)
+    return
+  }
+
+  panic("the file was accepted")
+}
+
+test "a quote that's never closed is reported as that, and a lone CR doesn't end a line" {
+  expect read("town,rent\nAsh,\"\nElm,1\n", Layout {}) fails csv.ParseError {
+    line: 2,
+    kind: :unclosed_quote,
+  }
+
+  expect read("town,rent\n\"Ash\rNorth\",1\n", Layout {}) == [known("Ash\rNorth", 1)]
+}
