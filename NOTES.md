@@ -21,6 +21,7 @@ of 1,187 would contradict, and 1,187.42 wouldn't have the figures' places.
    the rules and my limits.
 9. `--closed-labels` changes only the labels. I'm offered the same legends, with the same counts and
    fits, and every region is in the same band.
+10. If a file is accepted, every line below its headings is exactly one region, apart from blank rows.
 
 ## Other rules
 - A legend's band counts are how many regions each band has.
@@ -59,6 +60,9 @@ of 1,187 would contradict, and 1,187.42 wouldn't have the figures' places.
 - The file is UTF-8, separated by commas, and starts with headings. Blank rows are skipped. A blank
   or repeated name, or a value that's neither a number nor marked as missing, stops the run. So does a
   row with more or fewer cells than the headings, or a repeated heading that isn't blank.
+- A line ends in LF or CRLF. A lone CR is part of its cell if that's quoted, and is otherwise refused.
+- A row that runs on is refused as that, even if its quotes go wrong on a later line. A quote that
+  opens on a row's first line and is never closed is refused as not closed.
 - `--value` is optional for a file of two columns.
 - Without `--value`, a semicolon or a tab in the headings is blamed before their number, their
   wording or a misplaced quote, as in `"Kreis";"Miete"`. A blank row above them may have tabs.

@@ -62,6 +62,10 @@ in `Ash,withheld`, is taken for headings and left out.
 Its columns have to be separated by commas. Without `--value`, it's refused if its headings have a
 semicolon or a tab anywhere, even in quotes. If one really belongs to a heading, give `--value`.
 
+Below the headings, each line is one region, and blank rows are skipped. Any other row that takes
+more than one line is refused, even for a real note, since two ditto marks (`"`) would hide a region
+in that way. A heading may have a line break.
+
 ## Short labels
 For a narrow key, add `--closed-labels`. In both the comparison and the CSV, a band between two
 boundaries then ends at the highest figure that could be printed in it.

@@ -48,7 +48,7 @@ pub fn read(text: Str, layout: Layout) -> List<Region> {
   (name_at, value_at) = find_columns(headings, layout)
 
   var regions = List<Region>(), line_of_name = Map<Text, Int>()
-  while next_filled_row(edit reader) {
+  while next_region_row(edit reader) {
     line = reader.line
     if reader.row.size != headings.size { fail csv.ParseError { line, kind: :wrong_cell_count } }
 
@@ -71,6 +71,18 @@ fn next_filled_row(edit reader: csv.Reader) -> Bool {
   }
 
   false
+}
+
+// A row has to keep to one line, since two ditto marks make one cell of all that's between them.
+fn next_region_row(edit reader: csv.Reader) -> Bool {
+  has_row = next_filled_row(edit reader) catch e {
+    // The stray quote is on the row's first line, though the reader only stumbled on a later one.
+    if e.line > reader.line { fail Problem.runs_on(reader.line) }
+    fail e
+  }
+
+  if has_row and reader.row.any(cell => cell.has('\n')) { fail Problem.runs_on(reader.line) }
+  has_row
 }
 
 fn read_headings(edit reader: csv.Reader, text: Str, layout: Layout) -> List<Text> {
