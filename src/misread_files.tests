@@ -8,6 +8,10 @@ fn check_run(options: Str, input: Str, expected: CommandResult) {
   })
 }
 
+fn check_prints(options: Str, input: Str, lines: Str) {
+  check_run(options, input, CommandResult { stdout: "{lines}\n" })
+}
+
 fn check_refuses(options: Str, input: Str, message: Str) {
   check_run(options, input, CommandResult { exit_code: 2, stderr: "legends: {message}\n" })
 }
@@ -32,4 +36,89 @@ test "ditto marks don't lose a region" with scenarios {
     input,
     "line 3: a cell runs on to the next line. Check its quotes",
   )
+}
+
+test "a totals row and a code for no data are named" with scenarios {
+  input = "region,rent\nAsh,900\nBay,1000\nCam,-666666666\nDee,1500\nTotal,3400\n"
+  expected = """
+    Legend A (balanced, tightest, roundest): fit 100.0%
+    Band  Label                 Regions
+       1  Under 0                     1
+       2  0 to under 1,000            1
+       3  1,000 to under 1,500        1
+       4  1,500 to under 2,000        1
+       5  2,000 or more               1
+
+    There's no other way to group these figures.
+
+    Columns: names from "region", values from "rent"
+    Lowest figure: -666,666,666 (Cam)
+    Highest figure: 3,400 (Total)
+    """
+  check_prints("--precision 1 --bands 5", input, expected)
+}
+
+test "the columns are named as they were used, whatever their order" with scenarios {
+  input = "rent, fips\n900,1001\n1900,6037\n"
+  expected = """
+    Legend A (balanced, tightest, roundest): fit 100.0%
+    Band  Label          Regions
+       1  Under 1,000          1
+       2  1,000 or more        1
+
+    There's no other way to group these figures.
+
+    Columns: names from "fips", values from "rent"
+    Lowest figure: 900 (1001)
+    Highest figure: 1,900 (6037)
+    """
+  check_prints("--precision 1 --bands 2 --name fips", input, expected)
+}
+
+test "of regions with the same figure the first is named, and odd headings keep to one line"
+    with scenarios {
+  input = ",\"rate\n(%)\"\nAsh,NA\nBay,7.46\nCam,0.04\nDee,7.54\nElm,-0.04\n"
+  expected = """
+    Legend A (balanced, tightest, roundest): fit 100.0%
+    Band  Label      Regions
+       1  Under 5          2
+       2  5 or more        2
+          No data          1
+
+    There's no other way to group these figures.
+
+    Columns: names from "", values from "rate\u{fffd}(%)"
+    Lowest figure: 0.0 (Cam)
+    Highest figure: 7.5 (Bay)
+    """
+  check_prints("--precision 0.1 --bands 2", input, expected)
+}
+
+test "with --value, a heading may have a semicolon" with scenarios {
+  input = "region,Estimate; median rent\nAsh; North,850\nBay,1240\n"
+  expected = """
+    Legend A (balanced, tightest, roundest): fit 100.0%
+    Band  Label          Regions
+       1  Under 1,000          1
+       2  1,000 or more        1
+
+    There's no other way to group these figures.
+
+    Columns: names from "region", values from "Estimate; median rent"
+    Lowest figure: 850 (Ash; North)
+    Highest figure: 1,240 (Bay)
+    """
+  check_prints("--precision 1 --bands 2 --value 'Estimate; median rent'", input, expected)
+}
+
+test "the last lines show names and headings as the tables do" with scenarios {
+  input = " to\u{7}wn ,rent\n\u{a0}Ash\u{1b}[31m\tNorth ,1\n\"Bay\r\u{202e}\u{200f}\",2\n"
+  expected = """
+    Columns: names from "to\u{fffd}wn", values from "rent"
+    Lowest figure: 1 (Ash\u{fffd}[31m\u{fffd}North)
+    Highest figure: 2 (Bay\u{fffd}\u{fffd})
+    """
+  scenarios.run(main.main, autostart: false, () => {
+    expect run_command("- -p 1 -b 2", input: input).stdout.ends_with("\n\n{expected}\n")
+  })
 }
