@@ -223,6 +223,18 @@ fn Request.rounding_rows(self) -> Rows {
   rows
 }
 
+fn Request.summary_lines(self) -> List<Text> {
+  figures = @figures().sorted()
+  var lines: List<Text> = [`Columns: names from "region", values from "value"`]
+  for (end, figure) in [("Lowest", figures[0]), ("Highest", figures[figures.size - 1])] {
+    first = @values.find_where(value => value.map(known => @figure(known)) == figure)
+      else panic("a region has it")
+    lines.push("{end} figure: {@figure_text(figure)} (r{first})")
+  }
+
+  lines
+}
+
 fn Request.csv_rows(self, legends: [List<Int>]) -> Rows {
   columns = letters[..legends.size].flat_map(letter => ["band_{letter}", "label_{letter}"])
   var rows: Rows = [["region", "figure"] + columns + ["depends_on_choice"]]
@@ -287,8 +299,9 @@ fn check_outputs(request: Request) {
     expect cells(sections[offered]) == contested
   }
 
+  expect sections[sections.size - 1] == request.summary_lines().join("\n") + "\n"
   rounded_across: List<Rows> = [request.rounding_rows()]
-  expect sections[offered + 1..].map(section => cells(section))
+  expect sections[offered + 1..sections.size - 1].map(section => cells(section))
     == rounded_across.filter(rows => rows.size > 1)
   expect csv.rows(for_map.stdout, ',') == request.csv_rows(legends)
 }
