@@ -22,6 +22,7 @@ of 1,187 would contradict, and 1,187.42 wouldn't have the figures' places.
 9. `--closed-labels` changes only the labels. I'm offered the same legends, with the same counts and
    fits, and every region is in the same band.
 10. If a file is accepted, every line below its headings is exactly one region, apart from blank rows.
+11. No region has a lower figure than the one called lowest, or a higher one than the one called highest.
 
 ## Other rules
 - A legend's band counts are how many regions each band has.
@@ -81,4 +82,5 @@ of 1,187 would contradict, and 1,187.42 wouldn't have the figures' places.
   quotes the number that's too long.
 - Regions that round across a required boundary are listed in the comparison, and not in the CSV.
 - The CSV is for mapping tools, so names lose only the spaces around them, and get no spreadsheet
-  escapes. The comparison shows a name's control characters as U+FFFD.
+  escapes. The comparison shows the control characters of a name or a heading as U+FFFD, and leaves
+  out its invisible direction marks (U+200E, U+200F and U+061C).

@@ -28,7 +28,14 @@ Westmere    1,846  5  4  5
 Rounding takes these across a required boundary. Their bands follow their figures:
 Region       Value  Figure  Boundary
 Oakhurst  1,187.45   1,187  1,187.43
+
+Columns: names from "region", values from "rent"
+Lowest figure: 612 (Alder Vale)
+Highest figure: 2,120 (Yarrow)
 ```
+
+Check the last three lines for a wrong column, a totals row or a code that means no data. Of regions
+with the same figure, they name the first in the file.
 
 To draw the map, add `--csv`, which prints each region's figure, and its band and label in each
 legend. Color the regions by those bands, since an unrounded value may be across a boundary.

@@ -146,6 +146,25 @@ pub spec fn Atlas.is_figure_text(self, text: [u8], region: Int) -> Bool {
     and spells(text, @scale.amount(figure))
 }
 
+// Returns the regions with the lowest and the highest figure.
+pub fn Atlas.extreme_regions(self) -> (Int, Int) {
+  // Each has a figure, no region's is beyond theirs, and no region before either shares its figure.
+  spec figures = @offer.brief.figures
+  claim 0 <= result.0 < figures.size and 0 <= result.1 < figures.size
+  claim figures[result.0] is some(low)
+    and figures[result.1] is some(high)
+    and every at, figure in figures {
+      if figure is some(own) {
+        low <= own <= high and (at >= result.0 or own > low) and (at >= result.1 or own < high)
+      }
+    }
+
+  known = @offer.brief.known_figures()
+  lowest = @offer.brief.figures.find(known.min()) else panic("no band is empty")
+  highest = @offer.brief.figures.find(known.max()) else panic("no band is empty")
+  (lowest, highest)
+}
+
 // A required boundary usually means something, such as "above average". This returns those that
 // have the region's value on one side and its printed figure on the other, lowest first.
 pub fn Atlas.rounded_across(self, region: Int) -> List<TypedNumber> {

@@ -60,6 +60,10 @@ test "a band ends just short of the next, and the column is as wide as it needs"
     Rounding takes these across a required boundary. Their bands follow their figures:
     Region    Value  Figure  Boundary
     Glen    1,199.6   1,200     1,200
+
+    Columns: names from "region", values from "value"
+    Lowest figure: 780 (Ash)
+    Highest figure: 1,810 (Juniper)
     """
   check_prints("--precision 1 --bands 4 --require 1200", input, expected)
 }
@@ -104,6 +108,10 @@ test "chosen boundaries match the ends, and a required one stays whole" with sce
     Region  Figure  A  B  C
     Birch      2.8  1  2  1
     Cedar      3.1  1  2  2
+
+    Columns: names from "region", values from "value"
+    Lowest figure: 1.2 (Ash)
+    Highest figure: 6.4 (Fern)
     """
   check_prints("--precision 0.1 --bands 3 --require 5", input, expected)
 }
@@ -145,6 +153,10 @@ test "a band that starts and ends at one number is labeled with it alone" with s
     The choice of legend changes the band of 1 region:
     Region  Figure  A  B
     Holt         4  4  3
+
+    Columns: names from "region", values from "value"
+    Lowest figure: 0 (Ash)
+    Highest figure: 5 (Ivy)
     """
   check_prints("--precision 1 --bands 4 --min-regions 1 --max-regions 2", input, expected)
 }
@@ -179,6 +191,10 @@ test "a required boundary's zeros don't lengthen an end" with scenarios {
        4  1,500 or more            1
 
     There's no other way to group these figures.
+
+    Columns: names from "region", values from "value"
+    Lowest figure: 850 (Ash)
+    Highest figure: 1,620 (Dale)
     """
   check_prints("--precision 1 --bands 4 --require 1200.00", input, expected)
 }
@@ -192,6 +208,10 @@ test "chosen boundaries have the figures' places, even if no band has an end" wi
        2  3.00 or more        1
 
     There's no other way to group these figures.
+
+    Columns: names from "region", values from "value"
+    Lowest figure: 2.75 (Ash)
+    Highest figure: 3.40 (Birch)
     """
   check_prints("--precision 0.01 --bands 2", input, expected)
 }

@@ -118,6 +118,10 @@ test "a maximum spreads out skewed figures" with scenarios {
     Region  Figure  A  B  C
     Dee         22  1  1  2
     Hay        900  2  3  3
+
+    Columns: names from "region", values from "value"
+    Lowest figure: 3 (Ash)
+    Highest figure: 5,200 (Ivy)
     """
   check_prints("--precision 1 --bands 3 --max-regions 4", input, expected)
 }
@@ -152,6 +156,10 @@ test "shares are of the regions that have a value, and are printed as counts" wi
     Region  Figure  A  B  C
     Dee         22  1  1  2
     Hay        380  2  3  3
+
+    Columns: names from "region", values from "value"
+    Lowest figure: 3 (Ash)
+    Highest figure: 5,200 (Jay)
     """
   check_prints("--precision 1 --bands 3 --min-regions 12.5% --max-regions 49%", input, expected)
 }
@@ -179,6 +187,10 @@ test "regions that share a printed figure may pass the maximum" with scenarios {
     The choice of legend changes the band of 1 region:
     Region  Figure  A  B
     Hay        2.6  2  3
+
+    Columns: names from "region", values from "value"
+    Lowest figure: 0.0 (Ash)
+    Highest figure: 19.0 (Jay)
     """
   check_prints("--precision 0.1 --bands 3 --max-regions 3", input, expected)
 }
@@ -201,6 +213,10 @@ test "a single legend is the only way within the limits" with scenarios {
     Rounding takes these across a required boundary. Their bands follow their figures:
     Region     Value  Figure  Boundary
     Dee     1,187.45   1,187  1,187.40
+
+    Columns: names from "region", values from "value"
+    Lowest figure: 640 (Ash)
+    Highest figure: 4,100 (Hay)
     """
   check_prints("--precision 1 --bands 4 --require 1187.40 --min-regions 25%", input, expected)
 }
@@ -221,6 +237,10 @@ test "the figures over the maximum are listed lowest first, with commas" with sc
        3  1,000.0 or more          1,736
 
     There's no other way to group these figures within the limits.
+
+    Columns: names from "region", values from "value"
+    Lowest figure: -3.0 (r2736)
+    Highest figure: 2,500.0 (r0)
     """
   check_prints("-p 0.1 -b 3 -r 0.25 --min-regions 1000 --max-regions 1000", input, expected)
 }
@@ -236,6 +256,10 @@ test "a maximum is printed as given, even below the minimum or past any map's si
        1  Any value        2
 
     There's no other way to group these figures within the limits.
+
+    Columns: names from "region", values from "value"
+    Lowest figure: 5 (Ash)
+    Highest figure: 5 (Ash)
     """
   options = "-p 1 -b 1 --min-regions 2 --max-regions {maximum.replace(",", "")}"
   check_prints(options, "region,value\nAsh,5\nBay,5\n", expected)

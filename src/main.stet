@@ -57,7 +57,7 @@ data Failure { trouble: Trouble, message: Text }
 
 fn failure(trouble: Trouble, message: Str) -> Failure { Failure { trouble, message } }
 
-fn read_regions(options: Options) -> List<regions.Region> {
+fn read_regions(options: Options) -> regions.Dataset {
   bytes = io.reader_or_stdin(options.file.path()).read_all() catch e {
     fail failure(:bad_input, "{e}")
   }
@@ -80,7 +80,7 @@ fn run(options: Options) {
       and required == options.required
       and limits.minimum == options.min_regions
       and limits.maximum == options.max_regions
-      and any read_regions(_) returned found { found == places }
+      and any read_regions(_) returned found { found.regions == places }
   }
 
   // What's printed is that atlas, and nothing is printed without one.
@@ -90,7 +90,9 @@ fn run(options: Options) {
         and if options.csv {
           map_table.is_region_table(output, map, options.label_form())
         } else {
-          output == report.comparison(map, options.label_form())
+          any read_regions(_) returned found {
+            output == report.comparison(map, found.columns, options.label_form())
+          }
         }
     }
   }
@@ -100,9 +102,9 @@ fn run(options: Options) {
   // Exit code 1 means that no legend exists, and never that Python went wrong.
   claim if fails Failure { trouble: :impossible, .. } { Atlas.new failed atlas.Impossible(_) }
 
-  places = read_regions(options)
+  dataset = read_regions(options)
   limits = TypedLimits { minimum: options.min_regions, maximum: options.max_regions }
-  map = Atlas(places, options.precision, options.bands, options.required, limits) catch e {
+  map = Atlas(dataset.regions, options.precision, options.bands, options.required, limits) catch e {
     fail match e {
       atlas.Impossible(why) => failure(:impossible, "no legend is possible: {why.reason}")
       scale.TooManyDigits(long) =>
@@ -117,7 +119,7 @@ fn run(options: Options) {
   output = if options.csv {
     map_table.region_table(map, form)
   } else {
-    report.comparison(map, form)
+    report.comparison(map, dataset.columns, form)
   }
 
   io.with_stdout(print => print(output)) catch e {

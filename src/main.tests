@@ -36,6 +36,10 @@ test "a legend has its labels and counts, with missing values apart" with scenar
           No data                       1
 
     There's no other way to group these figures.
+
+    Columns: names from "region", values from "rent"
+    Lowest figure: 0 (Ash)
+    Highest figure: 1,480 (Oak)
     """
   with_tool(() => {
     expect run_command("rents.csv -p 1 -r 1012.5") == CommandResult { stdout: "{expected}\n" }
@@ -66,6 +70,10 @@ test "runners-up are offered when the styles agree, with the regions that change
     Region  Figure  A  B  C
     Birch      420  1  2  1
     Elm      1,000  2  2  1
+
+    Columns: names from "region", values from "rent"
+    Lowest figure: 0 (Ash)
+    Highest figure: 1,480 (Oak)
     """
   with_tool(() => {
     expect run_command("rents.csv -p 1 -b 2") == CommandResult { stdout: "{expected}\n" }
@@ -79,6 +87,10 @@ test "values that round across a required boundary are listed" with scenarios {
     Region  Value  Figure  Boundary
     Ash     1,186   1,190  1,187.43
     Oak     1,254   1,250     1,252
+
+    Columns: names from "a", values from "b"
+    Lowest figure: 900 (Yew)
+    Highest figure: 2,000 (Box)
     """
   with_tool(() => {
     printed = run_command("- -p 10 -b 3 -r 1252 -r 1187.43 -r 1,252", input: input).stdout
@@ -101,6 +113,10 @@ test "a required boundary keeps its zeros in labels and in the list of regions" 
     Rounding takes these across a required boundary. Their bands follow their figures:
     Region     Value  Figure  Boundary
     Bay     1,187.45   1,187  1,187.40
+
+    Columns: names from "region", values from "rent"
+    Lowest figure: 850 (Ash)
+    Highest figure: 1,500 (Cam)
     """
   with_tool(() => {
     expect run_command("- -p 1 -b 3 -r 1187.4 -r 1,187.40", input: input)
@@ -131,6 +147,10 @@ test "a required boundary's zeros don't count toward the 18 digits" with scenari
        2  94.50000000000000000 or more        1
 
     There's no other way to group these figures.
+
+    Columns: names from "region", values from "density"
+    Lowest figure: 50 (Ash)
+    Highest figure: 12,000 (Cam)
     """
   with_tool(() => {
     expect run_command("- -p 1 -b 2 -r 94.50000000000000000", input: input)
@@ -149,6 +169,10 @@ test "beside a required boundary with a point, chosen ones have the figures' pla
        3  1,187.50 or more                  1
 
     There's no other way to group these figures.
+
+    Columns: names from "region", values from "rent"
+    Lowest figure: 850.25 (Ash)
+    Highest figure: 1,187.50 (Cam)
     """
   with_tool(() => {
     expect run_command("- -p 0.01 -b 3 -r 1187.50", input: input)
@@ -181,6 +205,10 @@ test "if one chosen boundary has a point, they all do" with scenarios {
     Region  Figure  A  B  C
     Bay        2.6  1  2  1
     Dee        3.4  2  3  3
+
+    Columns: names from "region", values from "rate"
+    Lowest figure: 2.1 (Ash)
+    Highest figure: 4.1 (Gap)
     """
   with_tool(() => {
     expect run_command("- -p 0.1 -b 3", input: input) == CommandResult { stdout: "{expected}\n" }

@@ -6,6 +6,11 @@ import ./numbers { Number }
 // `value` is none if it's missing.
 pub data Region { name: Text, value: Number? }
 
+// The headings that the names and the values were read from.
+pub data Columns { name: Text, value: Text }
+
+pub data Dataset { columns: Columns, regions: List<Region> }
+
 // Where a file keeps its names and values, and how else it marks a missing one.
 pub data Layout {
   name_column: Text? = none,
@@ -41,7 +46,7 @@ pub Problem is Shown {
   }
 }
 
-pub fn read(text: Str, layout: Layout) -> List<Region> {
+pub fn read(text: Str, layout: Layout) -> Dataset {
   // A named_reader would refuse a blank row for its width, or take one for the headings.
   var reader = csv.reader(text, ',')
   headings = read_headings(edit reader, text, layout)
@@ -61,7 +66,7 @@ pub fn read(text: Str, layout: Layout) -> List<Region> {
     regions.push(Region { name, value })
   }
 
-  regions
+  Dataset { columns: Columns { name: headings[name_at], value: headings[value_at] }, regions }
 }
 
 // Skips blank rows, which a spreadsheet exports as lines of commas. Returns false at the end.

@@ -4,37 +4,42 @@ fn known(name: Str, value: Int) -> Region { Region { name, value: Number.of_unit
 fn missing(name: Str) -> Region { Region { name, value: none } }
 
 test "zero is a value, and a blank isn't" {
-  expect read("region,rent\nAsh,0\nElm,\nFir, NA \nOak,n/a\n", Layout {})
+  expect read("region,rent\nAsh,0\nElm,\nFir, NA \nOak,n/a\n", Layout {}).regions
     == [known("Ash", 0), missing("Elm"), missing("Fir"), missing("Oak")]
 }
 
 test "a spreadsheet's export is read" {
   text = "\u{feff}region, rent\r\n\"Ash, North\",\"1,200\"\r\n,\r\n Elm ,950\r\n"
-  expect read(text, Layout { value_column: "rent" })
+  expect read(text, Layout { value_column: "rent" }).regions
     == [known("Ash, North", 1200), known("Elm", 950)]
 }
 
 test "a line of spaces, or a blank row above the headings, is skipped" {
-  expect read(each("town,rent\nAsh,950\n \n", ",\ntown,rent\nAsh,950\n"), Layout {})
+  expect read(each("town,rent\nAsh,950\n \n", ",\ntown,rent\nAsh,950\n"), Layout {}).regions
     == [known("Ash", 950)]
 }
 
 test "a mark for missing values matches as text or as a number" {
   text = "region,rent\nAsh,..\nElm,-999.0\nFir,999\n"
-  expect read(text, Layout { missing_marks: ["..", "-999"] })
+  expect read(text, Layout { missing_marks: ["..", "-999"] }).regions
     == [missing("Ash"), missing("Elm"), known("Fir", 999)]
 }
 
 test "a mark or a heading that's copied from the file with its spaces still matches" {
-  expect read("town, rent\nAsh, -999\n", Layout { missing_marks: [" -999"] }) == [missing("Ash")]
-  expect read("town,rent\nAsh,: \n", Layout { missing_marks: [": "] }) == [missing("Ash")]
-  expect read("town, rent\nAsh, 950\n", Layout { value_column: " rent" }) == [known("Ash", 950)]
+  expect read("town, rent\nAsh, -999\n", Layout { missing_marks: [" -999"] }).regions
+    == [missing("Ash")]
+  expect read("town,rent\nAsh,: \n", Layout { missing_marks: [": "] }).regions == [missing("Ash")]
+  expect read("town, rent\nAsh, 950\n", Layout { value_column: " rent" }).regions
+    == [known("Ash", 950)]
 }
 
 test "columns are chosen by their headings" {
-  expect read("id,rent,town\n7,950,Ash\n", Layout { name_column: "town", value_column: "rent" })
-    == [known("Ash", 950)]
-  expect read("rent,town\n950,Ash\n", Layout { name_column: "town" }) == [known("Ash", 950)]
+  expect read("id,rent,town\n7,950,Ash\n", Layout {
+    name_column: "town",
+    value_column: "rent",
+  }).regions == [known("Ash", 950)]
+
+  expect read("rent,town\n950,Ash\n", Layout { name_column: "town" }).regions == [known("Ash", 950)]
 }
 
 test "columns aren't guessed" {
@@ -49,12 +54,13 @@ test "columns aren't guessed" {
 test "only a blank heading may be repeated" {
   layout = Layout { value_column: "rent" }
   expect read("town,rent, rent\n", layout) fails csv.ParseError { line: 1, kind: :duplicate_column }
-  expect read("town,rent,,\nAsh,950,,\n", layout) == [known("Ash", 950)]
+  expect read("town,rent,,\nAsh,950,,\n", layout).regions == [known("Ash", 950)]
 }
 
 test "a first line of data isn't taken for headings" {
   expect read(each("", "Ash,950\nElm,800\n", "Ash,\nElm,800\n"), Layout {}) fails Problem.no_header
-  expect read("town,2026\nAsh,950\n", Layout { value_column: "2026" }) == [known("Ash", 950)]
+  expect read("town,2026\nAsh,950\n", Layout { value_column: "2026" }).regions
+    == [known("Ash", 950)]
 }
 
 test "a first region isn't lost because its value is badly written" {
@@ -117,7 +123,8 @@ test "spaces around any cell or option change nothing" (seed: u64) {
   for edit mark in sample.layout.missing_marks { pad(edit rng, edit mark) }
   if edit sample.layout.name_column is some(name) { pad(edit rng, edit name) }
   if edit sample.layout.value_column is some(name) { pad(edit rng, edit name) }
-  expect read(as_csv(sample.rows), sample.layout) == sample.regions
+  expect read(as_csv(sample.rows), sample.layout)
+    == Dataset { columns: Columns { name: "town", value: "rent" }, regions: sample.regions }
 }
 
 test "a first line is taken for headings just when it has a word over the values" (seed: u64) {
@@ -127,10 +134,10 @@ test "a first line is taken for headings just when it has a word over the values
   expect read(as_csv([["Ash", value], ["Elm", "800"]]), Layout {}) fails Problem.no_header
 
   heading = value + pick(edit rng, ["rent", "Ø", "家賃"])
-  expect read(as_csv([["town", heading], ["Elm", "800"]]), Layout {}) == [known("Elm", 800)]
+  expect read(as_csv([["town", heading], ["Elm", "800"]]), Layout {}).regions == [known("Elm", 800)]
 
   // The editor can vouch for any heading by naming it.
-  expect read(as_csv([["town", value], ["Elm", "800"]]), Layout { value_column: value })
+  expect read(as_csv([["town", value], ["Elm", "800"]]), Layout { value_column: value }).regions
     == [known("Elm", 800)]
 }
 
@@ -143,7 +150,7 @@ test "blank rows change nothing, and any other row has to fit the headings" (see
   }
 
   text = as_csv(sample.rows)
-  expect read(text, sample.layout) == sample.regions
+  expect read(text, sample.layout).regions == sample.regions
 
   misfit = pick(edit rng, ["1", "1,2", "1,2,3,4", ",,,4"])
   expect read(text + misfit, sample.layout) fails csv.ParseError { kind: :wrong_cell_count, .. }
@@ -173,7 +180,7 @@ test "a file is read rightly if commas separate it, and is otherwise refused" (s
   name = pick(edit rng, ["Ash", "Ash, North", "Ash; North", "Ash\tNorth"])
   rent = 650 * rng.below(4)
   rows: List<List<Text>> = [headings, [name, rent.with_commas()]]
-  expect read(export(edit rng, rows, ","), Layout {}) == [known(name, rent)]
+  expect read(export(edit rng, rows, ","), Layout {}).regions == [known(name, rent)]
   for separator in [";", "\t"] {
     expect read(export(edit rng, rows, separator), Layout {}) fails Problem.other_separator
   }
@@ -189,11 +196,11 @@ test "a semicolon or a tab anywhere in the headings needs the values' column nam
   text = export(edit rng, [headings, ["Ash", "950"]], ",")
   expect read(text, Layout {}) fails Problem.other_separator
   expect read(text, Layout { name_column: headings[0] }) fails Problem.other_separator
-  expect read(text, Layout { value_column: headings[1] }) == [known("Ash", 950)]
+  expect read(text, Layout { value_column: headings[1] }).regions == [known("Ash", 950)]
 }
 
 test "a semicolon or a tab that's above or below the headings isn't blamed" {
-  expect read("\t,\t\ntown,rent\nAsh,950\n", Layout {}) == [known("Ash", 950)]
+  expect read("\t,\t\ntown,rent\nAsh,950\n", Layout {}).regions == [known("Ash", 950)]
   damaged = each("\t\ntown,\"rent\"s\nAsh;,1\n", "town,\"rent\nAsh;,1\n", "town,rent\rAsh;,1\r")
   expect read(damaged, Layout {}) fails csv.ParseError { .. }
 }
@@ -217,7 +224,7 @@ test "whatever its quotes, a file that's accepted has a region for each line tha
       continue
     }
 
-    expect found == names.map(name => known(name, 950))
+    expect found.regions == names.map(name => known(name, 950))
   }
 }
 
@@ -229,7 +236,7 @@ test "a row of several lines is refused at its first, whatever else is wrong wit
   sample.rows[0][rng.below(3)].add(pick(edit rng, ["", "\n", "\r\n"]))
   sample.rows.insert(rng.below(sample.rows.size + 1), ["", pick(edit rng, ["", "\n", " \r\n\n"])])
   above = as_csv(sample.rows)
-  expect read(above, sample.layout) == sample.regions
+  expect read(above, sample.layout).regions == sample.regions
 
   var row = List.filled_by(1 + rng.below(4), _ => pick(edit rng, ["", "Ward 0", "Elm", "950"]))
   row[rng.below(row.size)] = pick(edit rng, ["Ward 0", "950"])
@@ -252,5 +259,5 @@ test "a quote that's never closed is reported as that, and a lone CR doesn't end
     kind: :unclosed_quote,
   }
 
-  expect read("town,rent\n\"Ash\rNorth\",1\n", Layout {}) == [known("Ash\rNorth", 1)]
+  expect read("town,rent\n\"Ash\rNorth\",1\n", Layout {}).regions == [known("Ash\rNorth", 1)]
 }

@@ -5,13 +5,15 @@ import ./groupings { find_crowds }
 import ./labels { LabelForm, band_number, is_label_of, labels_of, letter, missing_label }
 import ./legend { Band, Legend, admits }
 import ./offer { Choice }
+import ./regions { Columns }
 
-pub fn comparison(map: Atlas, form: LabelForm) -> Text {
+pub fn comparison(map: Atlas, columns: Columns, form: LabelForm) -> Text {
   var sections = List<Text>()
   if map.limits.has_any() { sections.push(limits_section(map)) }
   for at, choice in map.offer.choices { sections.push(legend_section(map, at, choice, form)) }
   sections.push(contested_section(map))
   if rounding_section(map) is some(section) { sections.push(section) }
+  sections.push(summary_section(map, columns))
   sections.join("\n")
 }
 
@@ -146,3 +148,20 @@ fn rounding_section(map: Atlas) -> Text? {
   heading = "Rounding takes these across a required boundary. Their bands follow their figures:"
   "{heading}\n{unicode.format_table(rows, [:left, :right, :right, :right])}"
 }
+
+// A wrong column, a totals row or a code for no data would show up here.
+fn summary_section(map: Atlas, columns: Columns) -> Text {
+  (lowest, highest) = map.extreme_regions()
+  "Columns: names from \"{as_cell(columns.name)}\", values from \"{as_cell(columns.value)}\"\n"
+    + "Lowest figure: {figure_and_name(map, lowest)}\n"
+    + "Highest figure: {figure_and_name(map, highest)}\n"
+}
+
+fn figure_and_name(map: Atlas, region: Int) -> Text {
+  require 0 <= region < map.regions.size
+
+  "{map.figure_text(region)} ({as_cell(map.regions[region].name)})"
+}
+
+// Shows the file's text just as the tables do, with U+FFFD for each control character.
+fn as_cell(text: Str) -> Text { unicode.format_table([[text]], []).trim_suffix("\n") }

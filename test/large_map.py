@@ -65,7 +65,8 @@ assert closed_rows == [
 ]
 
 # The comparison that the editor reads has to match the table that the map is drawn from.
-*legends, changes = [section.splitlines()[2:] for section in run().split("\n\n")[:4]]
+sections = run().split("\n\n")
+*legends, changes = [section.splitlines()[2:] for section in sections[:4]]
 for letter, lines in zip("ABC", legends, strict=True):
     cells = [re.split(r"  +", line.strip()) for line in lines]
     counts = {label: number(count) for *_, label, count in cells}
@@ -77,3 +78,11 @@ contested = [row for row in rows if len({row[column] for column in columns[2:]})
 assert sorted(re.split(r"  +", line) for line in changes) == sorted(
     [row[column] for column in columns] for row in contested
 )
+
+known = [row for row in rows if row["figure"]]
+lowest, highest = [pick(known, key=lambda row: number(row["figure"])) for pick in (min, max)]
+assert sections[-1].splitlines() == [
+    'Columns: names from "tract", values from "rent"',
+    f"Lowest figure: {lowest['figure']} ({lowest['region']})",
+    f"Highest figure: {highest['figure']} ({highest['region']})",
+]
