@@ -98,6 +98,25 @@ test "values that round across a required boundary are listed" with scenarios {
   })
 }
 
+test "with --csv, those that round across are listed on standard error" with scenarios {
+  input = "region,value\nAsh,850\nBay,1187.45\nCam,1500\n"
+  expected = """
+    region,figure,band_A,label_A,depends_on_choice
+    Ash,850,1,"Under 1,187.43",no
+    Bay,"1,187",1,"Under 1,187.43",no
+    Cam,"1,500",2,"1,187.43 or more",no
+    """
+  warning = """
+    Rounding takes these across a required boundary. Their bands follow their figures:
+    Region     Value  Figure  Boundary
+    Bay     1,187.45   1,187  1,187.43
+    """
+  with_tool(() => {
+    expect run_command("- --precision 1 --bands 2 --require 1187.43 --csv", input: input)
+      == CommandResult { stdout: "{expected}\n", stderr: "{warning}\n" }
+  })
+}
+
 test "a required boundary keeps its zeros in labels and in the list of regions" with scenarios {
   input = "region,rent\nAsh,850\nBay,1187.45\nCam,1500\nDee,\n"
   expected = """
