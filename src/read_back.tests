@@ -301,9 +301,12 @@ fn check_outputs(request: Request) {
 
   expect sections[sections.size - 1] == request.summary_lines().join("\n") + "\n"
   rounded_across: List<Rows> = [request.rounding_rows()]
-  expect sections[offered + 1..sections.size - 1].map(section => cells(section))
-    == rounded_across.filter(rows => rows.size > 1)
+  listed = sections[offered + 1..sections.size - 1]
+  expect listed.map(section => cells(section)) == rounded_across.filter(rows => rows.size > 1)
   expect csv.rows(for_map.stdout, ',') == request.csv_rows(legends)
+
+  // Whichever output the editor asks for, she's told once of the regions that round across.
+  expect for_map.stderr == listed.map(section => "{section}\n").join("") and comparison.stderr == ""
 }
 
 test "every cell of the comparison and the CSV follows from the printed boundaries" (seed: u64)
