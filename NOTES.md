@@ -21,8 +21,10 @@ of 1,187 would contradict, and 1,187.42 wouldn't have the figures' places.
    the rules and my limits.
 9. `--closed-labels` changes only the labels. I'm offered the same legends, with the same counts and
    fits, and every region is in the same band.
-10. If a file is accepted, every line below its headings is exactly one region, apart from blank rows.
-11. No region has a lower figure than the one called lowest, or a higher one than the one called highest.
+10. If a file is accepted, every line below its headings is exactly one region, apart from blank
+    rows.
+11. No region has a lower figure than the one called lowest, or a higher one than the one called
+    highest.
 
 ## Other rules
 - A legend's band counts are how many regions each band has.
@@ -80,7 +82,9 @@ of 1,187 would contradict, and 1,187.42 wouldn't have the figures' places.
   fit with the required boundaries' decimal places left off, it quotes the boundary whose last
   nonzero digit is finest, and of those the first given, and asks for fewer places. Otherwise it
   quotes the number that's too long.
-- Regions that round across a required boundary are listed in the comparison, and not in the CSV.
+- Regions that round across a required boundary are listed in the comparison. With `--csv`, the same
+  list goes to standard error once the whole CSV is written. If that list is lost, the exit code is
+  still 0.
 - The CSV is for mapping tools, so names lose only the spaces around them, and get no spreadsheet
   escapes. The comparison shows the control characters of a name or a heading as U+FFFD, and leaves
   out its invisible direction marks (U+200E, U+200F and U+061C).

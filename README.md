@@ -38,7 +38,8 @@ Check the last three lines for a wrong column, a totals row or a code that means
 with the same figure, they name the first in the file.
 
 To draw the map, add `--csv`, which prints each region's figure, and its band and label in each
-legend. Color the regions by those bands, since an unrounded value may be across a boundary.
+legend. Color the regions by those bands, since an unrounded value may be across a boundary. If
+any regions round across a required boundary, the list of them goes to standard error.
 
     tmp/main examples/rents.csv --precision 10 --bands 4 --csv
 

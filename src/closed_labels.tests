@@ -13,6 +13,10 @@ fn check_prints(options: Str, input: Str, lines: Str) {
   check_run(options, input, CommandResult { stdout: "{lines}\n" })
 }
 
+fn check_warns(options: Str, input: Str, lines: Str, warning: Str) {
+  check_run(options, input, CommandResult { stdout: "{lines}\n", stderr: "{warning}\n" })
+}
+
 test "a band ends just short of the next, and the column is as wide as it needs" with scenarios {
   input = """
     region,value
@@ -80,7 +84,14 @@ test "in the CSV, at a precision of 10, a band ends 10 short of the next" with s
     Fern,"1,500",3,"1,500 to 1,990",4,"1,500 or more",4,"1,500 or more",yes
     Glen,"2,210",4,"2,000 or more",4,"1,500 or more",4,"1,500 or more",no
     """
-  check_prints("--precision 10 --bands 4 --require 1000 --require 1500 --csv", input, expected)
+  warning = """
+    Rounding takes these across a required boundary. Their bands follow their figures:
+    Region  Value  Figure  Boundary
+    Birch     996   1,000     1,000
+    Fern    1,496   1,500     1,500
+    """
+  options = "--precision 10 --bands 4 --require 1000 --require 1500 --csv"
+  check_warns(options, input, expected, warning)
 }
 
 test "chosen boundaries match the ends, and a required one stays whole" with scenarios {
@@ -173,11 +184,13 @@ test "an end may be negative, and a lone start keeps its typed places" with scen
     Fern,2.6,4,0.1 or more,no
     Glen,,,No data,no
     """
-  check_prints(
-    "--precision 0.1 --bands 4 --require -5 --require 0 --require 0.1 --csv",
-    input,
-    expected,
-  )
+  warning = """
+    Rounding takes these across a required boundary. Their bands follow their figures:
+    Region  Value  Figure  Boundary
+    Dale    -0.04     0.0         0
+    """
+  options = "--precision 0.1 --bands 4 --require -5 --require 0 --require 0.1 --csv"
+  check_warns(options, input, expected, warning)
 }
 
 test "a required boundary's zeros don't lengthen an end" with scenarios {

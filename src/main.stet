@@ -125,6 +125,11 @@ fn run(options: Options) {
   io.with_stdout(print => print(output)) catch e {
     fail failure(:internal, "the output is incomplete: {e}")
   }
+
+  // This comes last, so that a long CSV doesn't scroll it out of sight.
+  if options.csv and report.rounding_section(map) is some(section) {
+    io.print_error(section.trim_suffix("\n"))
+  }
 }
 
 fn main() -> u8 {

@@ -135,7 +135,7 @@ fn contested_row(map: Atlas, region: Int) -> List<Text> {
   [map.regions[region].name, map.figure_text(region)] + bands
 }
 
-fn rounding_section(map: Atlas) -> Text? {
+pub fn rounding_section(map: Atlas) -> Text? {
   var rows: List<List<Text>> = [["Region", "Value", "Figure", "Boundary"]]
   for at, region in map.regions {
     value = region.value else continue

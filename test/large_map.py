@@ -25,7 +25,9 @@ with open("rents.csv", "w") as file:
 
 def run(*options):
     command = [os.environ["PROGRAM"], "rents.csv", "--precision", "1", "--require", AVERAGE, *options]
-    return subprocess.run(command, check=True, stdout=subprocess.PIPE, text=True, timeout=120).stdout
+    answer = subprocess.run(command, capture_output=True, text=True, timeout=120)
+    assert answer.returncode == 0, answer.stderr
+    return answer
 
 
 def number(text):
@@ -47,7 +49,8 @@ def closed(label):
     return f"{low} to {math.ceil(number(high)) - 1:,}" if is_between else label
 
 
-rows = list(csv.DictReader(io.StringIO(run("--csv"))))
+for_map = run("--csv")
+rows = list(csv.DictReader(io.StringIO(for_map.stdout)))
 assert [row["region"] for row in rows] == list(cents)
 for row in rows:
     rent = cents[row["region"]]
@@ -59,13 +62,13 @@ for row in rows:
         assert row["figure"] == f"{figure:,}", row
         assert all(agrees(label, figure) for label in labels), row
 
-closed_rows = list(csv.DictReader(io.StringIO(run("--csv", "--closed-labels"))))
+closed_rows = list(csv.DictReader(io.StringIO(run("--csv", "--closed-labels").stdout)))
 assert closed_rows == [
     row | {f"label_{letter}": closed(row[f"label_{letter}"]) for letter in "ABC"} for row in rows
 ]
 
 # The comparison that the editor reads has to match the table that the map is drawn from.
-sections = run().split("\n\n")
+sections = run().stdout.split("\n\n")
 *legends, changes = [section.splitlines()[2:] for section in sections[:4]]
 for letter, lines in zip("ABC", legends, strict=True):
     cells = [re.split(r"  +", line.strip()) for line in lines]
@@ -78,6 +81,9 @@ contested = [row for row in rows if len({row[column] for column in columns[2:]})
 assert sorted(re.split(r"  +", line) for line in changes) == sorted(
     [row[column] for column in columns] for row in contested
 )
+
+# Scripts get a development build, which may first log that a task ran for over 100 ms.
+assert for_map.stderr[for_map.stderr.index("Rounding takes") :] == sections[4] + "\n"
 
 known = [row for row in rows if row["figure"]]
 lowest, highest = [pick(known, key=lambda row: number(row["figure"])) for pick in (min, max)]
