@@ -138,8 +138,11 @@ with no legend.
 
 ## What's proved
 `stet prove --list-claims` lists the claims. They rely on the checks above, and are about the regions
-and options as the program read them. That it reads every row of your file, and the right cells of
-each, is only tested.
+and options as the program read them.
+
+A file that's accepted gives just as many regions as it has rows below its headings, leaving out
+blank ones, and none of those rows has a line break in a cell. That each region gets the right cells
+of its row is only tested, and so is that a good file is accepted.
 
 In every legend that's offered:
 
@@ -174,6 +177,10 @@ rows. Putting those under the right legend, with the form of label that you aske
   it, and "No data" counts the missing values. The regions that depend on the choice are each picked
   once, with no others, and each one's row has its own name, figure and bands.
 
+No region has a lower figure than the one that's picked as lowest, or a higher one than the one that's
+picked as highest. Each has a value, and is the first in the file with its figure. Printing them and
+the columns' headings in the comparison's last three lines is only tested.
+
 In reading a value:
 
 - A blank, NA, N/A or a `--missing` mark is read as missing. A number is missing only if it equals a
@@ -185,16 +192,16 @@ In reading a value:
   or exponent, and has a digit before any point.
 
 ## What's only tested
-- **Reading:** the options, finding the file's rows and columns, what's accepted as a number or a
-  limit, and the value and places of a number that isn't plain.
+- **Reading:** the options, finding the file's columns, refusing semicolons and tabs, what's accepted
+  as a number or a limit, and the value and places of a number that isn't plain.
 - **The search:** that it finds legends whenever any exist, that they're the best of their styles,
   and that limits which can't be kept are refused, with the right one blamed. The tests compare it
   with trying every legend on small inputs.
 - **The rest of the printing:** putting the comparison's rows into tables, the headings of both
   outputs, commas, the number of places in a figure, an end or a chosen boundary, and the list of
-  regions that round across a required boundary. On drawn requests, a test works out every cell of
-  both outputs from the printed boundaries' values alone. The lines that give the limits, and the
-  figures that are over the maximum, are tested on examples.
+  regions that round across a required boundary, in the comparison or on standard error. On drawn
+  requests, a test works out every cell of both outputs from the printed boundaries' values alone.
+  The lines that give the limits, and the figures that are over the maximum, are tested on examples.
 - **That `--closed-labels` changes nothing but the labels,** by comparing drawn requests with and
   without it. The code that finds the legends is never given the option.
 - **The exit codes and messages,** including which reason is given for an impossible request, how a

@@ -47,6 +47,12 @@ pub Problem is Shown {
 }
 
 pub fn read(text: Str, layout: Layout) -> Dataset {
+  // No region is lost, either by skipping its row or inside another row's cell.
+  spec rows = filled_rows(csv.without_bom(text, true))
+  claim if succeeds {
+    result.regions.size == rows.size - 1 and every at in 1..rows.size { is_one_line(rows[at]) }
+  }
+
   // A named_reader would refuse a blank row for its width, or take one for the headings.
   var reader = csv.reader(text, ',')
   headings = read_headings(edit reader, text, layout)
@@ -54,6 +60,11 @@ pub fn read(text: Str, layout: Layout) -> Dataset {
 
   var regions = List<Region>(), line_of_name = Map<Text, Int>()
   while next_region_row(edit reader) {
+    invariant regions.size < rows.size
+      and filled_rows(reader.remaining()) == rows[regions.size + 1..]
+    invariant every at in 1..regions.size + 1 { is_one_line(rows[at]) }
+    invariant reads_commas(reader)
+
     line = reader.line
     if reader.row.size != headings.size { fail csv.ParseError { line, kind: :wrong_cell_count } }
 
@@ -69,9 +80,41 @@ pub fn read(text: Str, layout: Layout) -> Dataset {
   Dataset { columns: Columns { name: headings[name_at], value: headings[value_at] }, regions }
 }
 
+// The cells of each row that isn't blank, by the CSV library's own definition of a table.
+spec fn filled_rows(text: [u8]) -> List<List<List<u8>>> {
+  csv.table_of(text, ',').filter(row => is_filled(row))
+}
+
+spec fn is_filled(row: [List<u8>]) -> Bool {
+  // Every real cell is within this size, but a spec has to say so before it can call trim.
+  any cell in row {
+    cell.size <= 1 << 48 and cell.utf8() is some(text) and not unicode.trim(text).is_empty()
+  }
+}
+
+spec fn is_one_line(row: [List<u8>]) -> Bool {
+  every cell in row { not cell.has('\n') }
+}
+
+spec fn reads_commas(reader: csv.Reader) -> Bool {
+  reader.separator_byte() == ',' and not reader.is_exact()
+}
+
 // Skips blank rows, which a spreadsheet exports as lines of commas. Returns false at the end.
 fn next_filled_row(edit reader: csv.Reader) -> Bool {
+  proved require reads_commas(reader)
+  spec rows = filled_rows((old reader).remaining())
+  claim reads_commas(reader)
+  claim if succeeds { result == (rows.size > 0) }
+  claim if succeeds and result {
+    filled_rows(reader.remaining()) == rows[1..]
+      and reader.row.size == rows[0].size
+      and every at, cell in reader.row { cell.bytes == rows[0][at] }
+  }
+
   while reader.next() {
+    invariant reads_commas(reader) and filled_rows(reader.remaining()) == rows
+
     if reader.row.any(cell => not unicode.trim(cell).is_empty()) { return true }
   }
 
@@ -80,6 +123,8 @@ fn next_filled_row(edit reader: csv.Reader) -> Bool {
 
 // A row has to keep to one line, since two ditto marks make one cell of all that's between them.
 fn next_region_row(edit reader: csv.Reader) -> Bool {
+  proved require reads_commas(reader)
+
   has_row = next_filled_row(edit reader) catch e {
     // The stray quote is on the row's first line, though the reader only stumbled on a later one.
     if e.line > reader.line { fail Problem.runs_on(reader.line) }
@@ -91,6 +136,8 @@ fn next_region_row(edit reader: csv.Reader) -> Bool {
 }
 
 fn read_headings(edit reader: csv.Reader, text: Str, layout: Layout) -> List<Text> {
+  proved require reads_commas(reader)
+
   has_headings = next_filled_row(edit reader) catch e {
     // In "Kreis";"Miete", the quotes only look wrong because the separator isn't a comma.
     if e.kind is :bare_quote | :text_after_quote {
