@@ -121,9 +121,12 @@ Its *fit* is the share of the spread that it removes, compared with a single ban
 With limits, only the legends that keep them compete, so the least spread is the least of theirs.
 
 Time depends on the number of different figures. Five bands take under a second for 85,000 rents
-to the dollar, and about 11 seconds if nearly all their figures differ. More bands take longer,
-most of all with runners-up: 12 bands of 30,000 different figures took 48 seconds. Limits add little
-to that, and with five bands it takes under a second to refuse them.
+to the dollar. If nearly all the figures differ, as house prices do at `-p 1`, they take 14 to 17
+seconds, or 31 to 37 with a runner-up. A coarser precision is much faster: at `-p 1000`, the same
+prices take about a second.
+
+More bands take longer, most of all with runners-up: 12 bands of 30,000 different figures took 48
+seconds. Limits add little to that, and with five bands it takes under a second to refuse them.
 
 ## What's checked on every run
 Nothing is proved about the Python code. Its answers are checked, and one that fails ends the run
