@@ -1,11 +1,5 @@
 # Notes
 
-## Open question
-Where should a closed label end if the next band starts at a required boundary that's between two
-figures? It ends at the highest figure that could be printed below it. At a precision of 1, "900 to
-1,187" comes before "1,187.43 to 1,399". Taking a whole step off would give 1,186.43, which a figure
-of 1,187 would contradict, and 1,187.42 wouldn't have the figures' places.
-
 ## Rules that must always hold
 1. Every region with a known value is in exactly one band.
 2. No band is empty.

@@ -74,6 +74,13 @@ Below the headings, each line is one region, and blank rows are skipped. Any oth
 more than one line is refused, even for a real note, since two ditto marks (`"`) would hide a region
 in that way. A heading may have a line break.
 
+These get no warning:
+
+- `"1,234"` is always over a thousand, and `1.950` is always under 2.
+- The last line needs no line ending, so a file that's cut short can pass.
+- A totals row or a footer is read as a region.
+- A name that starts with `=` comes out as it went in, so a spreadsheet may run it as a formula.
+
 ## Short labels
 For a narrow key, add `--closed-labels`. In both the comparison and the CSV, a band between two
 boundaries then ends at the highest figure that could be printed in it.
@@ -180,9 +187,9 @@ rows. Putting those under the right legend, with the form of label that you aske
   it, and "No data" counts the missing values. The regions that depend on the choice are each picked
   once, with no others, and each one's row has its own name, figure and bands.
 
-No region has a lower figure than the one that's picked as lowest, or a higher one than the one that's
-picked as highest. Each has a value, and is the first in the file with its figure. Printing them and
-the columns' headings in the comparison's last three lines is only tested.
+No region has a lower figure than the one that's picked as lowest, or a higher one than the one
+that's picked as highest. Each has a value, and is the first in the file with its figure. Printing
+them and the columns' headings in the comparison's last three lines is only tested.
 
 In reading a value:
 

@@ -1,4 +1,6 @@
 # Reviews
+The bug in the first two reviews is fixed, and the owner has answered questions 1 to 8. README.md
+and NOTES.md say what holds today.
 
 ## 2027-01-08, at 3032c0c
 One bug, in reading the file. None found in the search, the limits or the labels.
