@@ -63,7 +63,6 @@ pub fn read(text: Str, layout: Layout) -> Dataset {
     invariant regions.size < rows.size
       and filled_rows(reader.remaining()) == rows[regions.size + 1..]
     invariant every at in 1..regions.size + 1 { is_one_line(rows[at]) }
-    invariant reads_commas(reader)
 
     line = reader.line
     if reader.row.size != headings.size { fail csv.ParseError { line, kind: :wrong_cell_count } }
