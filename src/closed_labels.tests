@@ -1,21 +1,7 @@
 // Runs the command with --closed-labels.
 import csv
-import server/scenarios { CommandResult, run_command }
-import ./main
-
-fn check_run(options: Str, input: Str, expected: CommandResult) {
-  scenarios.run(main.main, autostart: false, () => {
-    expect run_command("- {options} --closed-labels", input: input) == expected
-  })
-}
-
-fn check_prints(options: Str, input: Str, lines: Str) {
-  check_run(options, input, CommandResult { stdout: "{lines}\n" })
-}
-
-fn check_warns(options: Str, input: Str, lines: Str, warning: Str) {
-  check_run(options, input, CommandResult { stdout: "{lines}\n", stderr: "{warning}\n" })
-}
+import server/scenarios { run_command }
+import ./command_tests/helpers { impossible, run_on, success, success_with_warning, with_tool }
 
 test "a band ends just short of the next, and the column is as wide as it needs" with scenarios {
   input = """
@@ -69,7 +55,8 @@ test "a band ends just short of the next, and the column is as wide as it needs"
     Lowest figure: 780 (Ash)
     Highest figure: 1,810 (Juniper)
     """
-  check_prints("--precision 1 --bands 4 --require 1200", input, expected)
+  expect run_on(input, "--precision 1 --bands 4 --require 1200 --closed-labels")
+    == success(expected)
 }
 
 test "in the CSV, at a precision of 10, a band ends 10 short of the next" with scenarios {
@@ -90,8 +77,8 @@ test "in the CSV, at a precision of 10, a band ends 10 short of the next" with s
     Birch     996   1,000     1,000
     Fern    1,496   1,500     1,500
     """
-  options = "--precision 10 --bands 4 --require 1000 --require 1500 --csv"
-  check_warns(options, input, expected, warning)
+  options = "--precision 10 --bands 4 --require 1000 --require 1500 --closed-labels --csv"
+  expect run_on(input, options) == success_with_warning(expected, warning)
 }
 
 test "chosen boundaries match the ends, and a required one stays whole" with scenarios {
@@ -124,7 +111,7 @@ test "chosen boundaries match the ends, and a required one stays whole" with sce
     Lowest figure: 1.2 (Ash)
     Highest figure: 6.4 (Fern)
     """
-  check_prints("--precision 0.1 --bands 3 --require 5", input, expected)
+  expect run_on(input, "--precision 0.1 --bands 3 --require 5 --closed-labels") == success(expected)
 }
 
 test "a band that starts and ends at one number is labeled with it alone" with scenarios {
@@ -169,7 +156,8 @@ test "a band that starts and ends at one number is labeled with it alone" with s
     Lowest figure: 0 (Ash)
     Highest figure: 5 (Ivy)
     """
-  check_prints("--precision 1 --bands 4 --min-regions 1 --max-regions 2", input, expected)
+  expect run_on(input, "--precision 1 --bands 4 --min-regions 1 --max-regions 2 --closed-labels")
+    == success(expected)
 }
 
 test "an end may be negative, and a lone start keeps its typed places" with scenarios {
@@ -189,8 +177,8 @@ test "an end may be negative, and a lone start keeps its typed places" with scen
     Region  Value  Figure  Boundary
     Dale    -0.04     0.0         0
     """
-  options = "--precision 0.1 --bands 4 --require -5 --require 0 --require 0.1 --csv"
-  check_warns(options, input, expected, warning)
+  options = "--precision 0.1 --bands 4 --require -5 --require 0 --require 0.1 --closed-labels --csv"
+  expect run_on(input, options) == success_with_warning(expected, warning)
 }
 
 test "a required boundary's zeros don't lengthen an end" with scenarios {
@@ -209,7 +197,8 @@ test "a required boundary's zeros don't lengthen an end" with scenarios {
     Lowest figure: 850 (Ash)
     Highest figure: 1,620 (Dale)
     """
-  check_prints("--precision 1 --bands 4 --require 1200.00", input, expected)
+  expect run_on(input, "--precision 1 --bands 4 --require 1200.00 --closed-labels")
+    == success(expected)
 }
 
 test "chosen boundaries have the figures' places, even if no band has an end" with scenarios {
@@ -226,30 +215,26 @@ test "chosen boundaries have the figures' places, even if no band has an end" wi
     Lowest figure: 2.75 (Ash)
     Highest figure: 3.40 (Birch)
     """
-  check_prints("--precision 0.01 --bands 2", input, expected)
+  expect run_on(input, "--precision 0.01 --bands 2 --closed-labels") == success(expected)
 }
 
 test "a refusal quotes a band in the long form" with scenarios {
   input = "region,value\nAsh,850\nBirch,1250\nCedar,1620\n"
   reason =
     "no printed figure is in \"1,000 to under 1,100\", so a required boundary leaves a band empty"
-  check_run("--precision 1 --bands 3 --require 1000 --require 1100", input, CommandResult {
-    exit_code: 1,
-    stderr: "legends: no legend is possible: {reason}\n",
-  })
+  options = "--precision 1 --bands 3 --require 1000 --require 1100 --closed-labels"
+  expect run_on(input, options) == impossible(reason)
 }
 
 // Gives each value a band to itself.
-fn check_labels(options: Str, values: [Str], expected: List<Text>) {
+fn check_closed_labels(options: Str, values: [Str], expected: List<Text>) {
   input = "region,value\n" + values.map(value => "r{value},{value}\n").join("")
-  scenarios.run(main.main, autostart: false, () => {
-    printed = run_command("- {options} -b {values.size} --closed-labels --csv", input: input).stdout
-    expect csv.rows(printed, ',')[1..].map(row => row[3]) == expected
-  })
+  printed = run_on(input, "{options} -b {values.size} --closed-labels --csv").stdout
+  expect csv.rows(printed, ',')[1..].map(row => row[3]) == expected
 }
 
 test "below a boundary that's between two figures, a band ends at the lower one" with scenarios {
-  check_labels(
+  check_closed_labels(
     "-p 1 -r 1187.43",
     ["850", "1187.45", "1188", "1620"],
     ["Under 1,000", "1,000 to 1,187", "1,187.43 to 1,499", "1,500 or more"],
@@ -257,7 +242,7 @@ test "below a boundary that's between two figures, a band ends at the lower one"
 }
 
 test "below a negative boundary, the lower figure is the one further from zero" with scenarios {
-  check_labels(
+  check_closed_labels(
     "-p 10 -r -2000 -r -1005 -r 5",
     ["-3000", "-1010", "-4", "10"],
     ["Under -2,000", "-2,000 to -1,010", "-1,005 to 0", "5 or more"],
@@ -265,7 +250,7 @@ test "below a negative boundary, the lower figure is the one further from zero" 
 }
 
 test "a band that's narrower than a step still has its figure in its label" with scenarios {
-  check_labels(
+  check_closed_labels(
     "-p 1 -r 2.00 -r 2.9 -r 3.1",
     ["1", "2", "3", "4"],
     ["Under 2.00", "2.00", "2.9 to 3", "3.1 or more"],
@@ -275,7 +260,7 @@ test "a band that's narrower than a step still has its figure in its label" with
 test "an end is exact at 18 digits" with scenarios {
   nines = "999,999,999,999,999,999"
   digits = nines.replace(",", "")
-  check_labels(
+  check_closed_labels(
     "-p 1 -r {nines}",
     ["-{digits}", "0", digits],
     ["Under 0", "0 to 999,999,999,999,999,998", "{nines} or more"],
@@ -283,11 +268,11 @@ test "an end is exact at 18 digits" with scenarios {
 }
 
 test "a single band has any value, however large the step" with scenarios {
-  check_labels("-p 1e999", ["5"], ["Any value"])
+  check_closed_labels("-p 1e999", ["5"], ["Any value"])
 }
 
 test "the help describes the option" with scenarios {
-  scenarios.run(main.main, autostart: false, () => {
+  with_tool(() => {
     help = run_command("--help").stdout
     expect help.lines()
       .any(line => line.contains("--closed-labels") and line.contains("900 to 1,199"))

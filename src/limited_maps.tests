@@ -1,23 +1,6 @@
 // Runs the command with --min-regions and --max-regions.
 import server/scenarios { CommandResult, run_command }
-import ./main
-
-fn check_run(options: Str, input: Str, expected: CommandResult) {
-  scenarios.run(main.main, autostart: false, () => {
-    expect run_command("- {options}", input: input) == expected
-  })
-}
-
-fn check_prints(options: Str, input: Str, lines: Str) {
-  check_run(options, input, CommandResult { stdout: "{lines}\n" })
-}
-
-fn check_refuses(options: Str, input: Str, reason: Str) {
-  check_run(options, input, CommandResult {
-    exit_code: 1,
-    stderr: "legends: no legend is possible: {reason}\n",
-  })
-}
+import ./command_tests/helpers { impossible, run_on, success, with_tool }
 
 const minimum_fails = "the minimum number of regions in a band can't be kept."
 const maximum_fails = "the maximum number of regions in a band can't be kept."
@@ -34,25 +17,19 @@ test "the CSV has the legends that keep the limits, and no added lines" with sce
     Elm,700,2,30 or more,2,10 or more,no
     Fen,,,No data,,No data,no
     """
-  check_prints("--precision 1 --bands 2 --min-regions 2 --csv", input, expected)
+  expect run_on(input, "--precision 1 --bands 2 --min-regions 2 --csv") == success(expected)
 }
 
 test "the maximum that's advised allows for the required boundaries" with scenarios {
   input = "region,value\nAsh,3\nBay,8\nCam,14\nDee,22\nElm,37\nFen,61\nGap,88\nHay,140\nIvy,900\n"
-  check_refuses(
-    "--precision 1 --bands 3 --require 100 --min-regions 2 --max-regions 3",
-    input,
-    "{maximum_fails} Try --max-regions 4",
-  )
+  expect run_on(input, "--precision 1 --bands 3 --require 100 --min-regions 2 --max-regions 3")
+    == impossible("{maximum_fails} Try --max-regions 4")
 }
 
 test "the minimum is blamed if it can't be kept alone" with scenarios {
   input = "region,value\nAsh,1\nBay,5\nCam,5\nDee,5\nElm,5\nFen,5\nGap,9\nHay,12\nIvy,30\nJay,44\n"
-  check_refuses(
-    "--precision 1 --bands 3 --min-regions 3 --max-regions 4",
-    input,
-    "{minimum_fails} Try --min-regions 2",
-  )
+  expect run_on(input, "--precision 1 --bands 3 --min-regions 3 --max-regions 4")
+    == impossible("{minimum_fails} Try --min-regions 2")
 }
 
 test "a request that's impossible without limits keeps its reason" with scenarios {
@@ -66,7 +43,7 @@ test "a request that's impossible without limits keeps its reason" with scenario
     ("-b 1", "region,value\nAsh,\n", "no region has a value"),
   ]
   (options, input, reason) = cases[each(0..3)]
-  check_refuses("-p 1 {options} --min-regions 90% --max-regions 1%", input, reason)
+  expect run_on(input, "-p 1 {options} --min-regions 90% --max-regions 1%") == impossible(reason)
 }
 
 test "a minimum above the maximum gets advice, which has no commas" with scenarios {
@@ -76,11 +53,11 @@ test "a minimum above the maximum gets advice, which has no commas" with scenari
     ("1201", "{minimum_fails} Try --min-regions 1200"),
     ("99999999999999999999", "{minimum_fails} Try --min-regions 1200"),
   )
-  check_refuses("-p 1 -b 2 --min-regions {minimum} --max-regions 5", input, reason)
+  expect run_on(input, "-p 1 -b 2 --min-regions {minimum} --max-regions 5") == impossible(reason)
 }
 
 test "a limit that's neither a count nor a share is a bad option" with scenarios {
-  scenarios.run(main.main, autostart: false, () => {
+  with_tool(() => {
     for option in ["--max-regions", "--min-regions"] {
       for limit in ["0.4", "0", "-1", "0%", "100.1%"] {
         run = run_command("- --precision 1 --bands 2 {option} {limit}", input: three_regions)
@@ -123,7 +100,7 @@ test "a maximum spreads out skewed figures" with scenarios {
     Lowest figure: 3 (Ash)
     Highest figure: 5,200 (Ivy)
     """
-  check_prints("--precision 1 --bands 3 --max-regions 4", input, expected)
+  expect run_on(input, "--precision 1 --bands 3 --max-regions 4") == success(expected)
 }
 
 test "shares are of the regions that have a value, and are printed as counts" with scenarios {
@@ -161,7 +138,8 @@ test "shares are of the regions that have a value, and are printed as counts" wi
     Lowest figure: 3 (Ash)
     Highest figure: 5,200 (Jay)
     """
-  check_prints("--precision 1 --bands 3 --min-regions 12.5% --max-regions 49%", input, expected)
+  expect run_on(input, "--precision 1 --bands 3 --min-regions 12.5% --max-regions 49%")
+    == success(expected)
 }
 
 test "regions that share a printed figure may pass the maximum" with scenarios {
@@ -192,7 +170,7 @@ test "regions that share a printed figure may pass the maximum" with scenarios {
     Lowest figure: 0.0 (Ash)
     Highest figure: 19.0 (Jay)
     """
-  check_prints("--precision 0.1 --bands 3 --max-regions 3", input, expected)
+  expect run_on(input, "--precision 0.1 --bands 3 --max-regions 3") == success(expected)
 }
 
 test "a single legend is the only way within the limits" with scenarios {
@@ -218,7 +196,8 @@ test "a single legend is the only way within the limits" with scenarios {
     Lowest figure: 640 (Ash)
     Highest figure: 4,100 (Hay)
     """
-  check_prints("--precision 1 --bands 4 --require 1187.40 --min-regions 25%", input, expected)
+  expect run_on(input, "--precision 1 --bands 4 --require 1187.40 --min-regions 25%")
+    == success(expected)
 }
 
 test "the figures over the maximum are listed lowest first, with commas" with scenarios {
@@ -242,7 +221,8 @@ test "the figures over the maximum are listed lowest first, with commas" with sc
     Lowest figure: -3.0 (r2736)
     Highest figure: 2,500.0 (r0)
     """
-  check_prints("-p 0.1 -b 3 -r 0.25 --min-regions 1000 --max-regions 1000", input, expected)
+  expect run_on(input, "-p 0.1 -b 3 -r 0.25 --min-regions 1000 --max-regions 1000")
+    == success(expected)
 }
 
 test "a maximum is printed as given, even below the minimum or past any map's size" with scenarios {
@@ -262,5 +242,5 @@ test "a maximum is printed as given, even below the minimum or past any map's si
     Highest figure: 5 (Ash)
     """
   options = "-p 1 -b 1 --min-regions 2 --max-regions {maximum.replace(",", "")}"
-  check_prints(options, "region,value\nAsh,5\nBay,5\n", expected)
+  expect run_on("region,value\nAsh,5\nBay,5\n", options) == success(expected)
 }

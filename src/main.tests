@@ -3,26 +3,11 @@ import csv
 import random
 import sim
 import server/scenarios { CommandResult, run_command }
+import ./command_tests/helpers {
+  bad_input, impossible, internal_error, run_on, success, success_with_warning, with_tool,
+}
 import ./scale { Rounding }
 import ./search { Proposal, Search }
-
-const rents = """
-  region,rent
-  Ash,0
-  Birch,420
-  Cedar,
-  Elm,999.60
-  Fir,1130
-  Oak,1480
-  """
-
-fn with_tool(scene: fn()) {
-  scenarios.run(main, autostart: false, files: [("rents.csv", rents)], scene)
-}
-
-fn refusal(exit_code: u8, message: Str) -> CommandResult {
-  CommandResult { exit_code, stderr: "legends: {message}\n" }
-}
 
 test "a legend has its labels and counts, with missing values apart" with scenarios {
   expected = """
@@ -42,7 +27,7 @@ test "a legend has its labels and counts, with missing values apart" with scenar
     Highest figure: 1,480 (Oak)
     """
   with_tool(() => {
-    expect run_command("rents.csv -p 1 -r 1012.5") == CommandResult { stdout: "{expected}\n" }
+    expect run_command("rents.csv -p 1 -r 1012.5") == success(expected)
   })
 }
 
@@ -76,7 +61,7 @@ test "runners-up are offered when the styles agree, with the regions that change
     Highest figure: 1,480 (Oak)
     """
   with_tool(() => {
-    expect run_command("rents.csv -p 1 -b 2") == CommandResult { stdout: "{expected}\n" }
+    expect run_command("rents.csv -p 1 -b 2") == success(expected)
   })
 }
 
@@ -92,10 +77,8 @@ test "values that round across a required boundary are listed" with scenarios {
     Lowest figure: 900 (Yew)
     Highest figure: 2,000 (Box)
     """
-  with_tool(() => {
-    printed = run_command("- -p 10 -b 3 -r 1252 -r 1187.43 -r 1,252", input: input).stdout
-    expect printed.ends_with("\n\n{expected}\n")
-  })
+  printed = run_on(input, "-p 10 -b 3 -r 1252 -r 1187.43 -r 1,252").stdout
+  expect printed.ends_with("\n\n{expected}\n")
 }
 
 test "with --csv, those that round across are listed on standard error" with scenarios {
@@ -111,10 +94,8 @@ test "with --csv, those that round across are listed on standard error" with sce
     Region     Value  Figure  Boundary
     Bay     1,187.45   1,187  1,187.43
     """
-  with_tool(() => {
-    expect run_command("- --precision 1 --bands 2 --require 1187.43 --csv", input: input)
-      == CommandResult { stdout: "{expected}\n", stderr: "{warning}\n" }
-  })
+  expect run_on(input, "--precision 1 --bands 2 --require 1187.43 --csv")
+    == success_with_warning(expected, warning)
 }
 
 test "a required boundary keeps its zeros in labels and in the list of regions" with scenarios {
@@ -137,24 +118,17 @@ test "a required boundary keeps its zeros in labels and in the list of regions" 
     Lowest figure: 850 (Ash)
     Highest figure: 1,500 (Cam)
     """
-  with_tool(() => {
-    expect run_command("- -p 1 -b 3 -r 1187.4 -r 1,187.40", input: input)
-      == CommandResult { stdout: "{expected}\n" }
-  })
+  expect run_on(input, "-p 1 -b 3 -r 1187.4 -r 1,187.40") == success(expected)
 }
 
 test "a required boundary keeps its zeros in a refusal" with scenarios {
   input = "region,rent\nAsh,900\nBay,1100\n"
-  with_tool(() => {
-    expect run_command("- -p 1 -b 2 -r 5000.50", input: input) == refusal(
-      1,
-      "no legend is possible: no printed figure is in \"5,000.50 or more\", so a required boundary leaves a band empty",
-    )
-    expect run_command("- -p 1 -b 2 -r 1e18 -r 1000000000000000000.00", input: input) == refusal(
-      2,
-      "1,000,000,000,000,000,000.00 has more than 18 digits when it's counted in steps of 1",
-    )
-  })
+  expect run_on(input, "-p 1 -b 2 -r 5000.50") == impossible(
+    "no printed figure is in \"5,000.50 or more\", so a required boundary leaves a band empty"
+  )
+  expect run_on(input, "-p 1 -b 2 -r 1e18 -r 1000000000000000000.00") == bad_input(
+    "1,000,000,000,000,000,000.00 has more than 18 digits when it's counted in steps of 1"
+  )
 }
 
 test "a required boundary's zeros don't count toward the 18 digits" with scenarios {
@@ -171,10 +145,7 @@ test "a required boundary's zeros don't count toward the 18 digits" with scenari
     Lowest figure: 50 (Ash)
     Highest figure: 12,000 (Cam)
     """
-  with_tool(() => {
-    expect run_command("- -p 1 -b 2 -r 94.50000000000000000", input: input)
-      == CommandResult { stdout: "{expected}\n" }
-  })
+  expect run_on(input, "-p 1 -b 2 -r 94.50000000000000000") == success(expected)
 }
 
 test "beside a required boundary with a point, chosen ones have the figures' places"
@@ -193,10 +164,7 @@ test "beside a required boundary with a point, chosen ones have the figures' pla
     Lowest figure: 850.25 (Ash)
     Highest figure: 1,187.50 (Cam)
     """
-  with_tool(() => {
-    expect run_command("- -p 0.01 -b 3 -r 1187.50", input: input)
-      == CommandResult { stdout: "{expected}\n" }
-  })
+  expect run_on(input, "-p 0.01 -b 3 -r 1187.50") == success(expected)
 }
 
 test "if one chosen boundary has a point, they all do" with scenarios {
@@ -229,9 +197,7 @@ test "if one chosen boundary has a point, they all do" with scenarios {
     Lowest figure: 2.1 (Ash)
     Highest figure: 4.1 (Gap)
     """
-  with_tool(() => {
-    expect run_command("- -p 0.1 -b 3", input: input) == CommandResult { stdout: "{expected}\n" }
-  })
+  expect run_on(input, "-p 0.1 -b 3") == success(expected)
 }
 
 test "each legend settles its places by itself" with scenarios {
@@ -244,10 +210,7 @@ test "each legend settles its places by itself" with scenarios {
     Dee,5.2,3,5 or more,3,5.0 or more,3,3.5 or more,no
     Elm,,,No data,,No data,,No data,no
     """
-  with_tool(() => {
-    expect run_command("- -p 0.1 -b 3 --csv", input: input)
-      == CommandResult { stdout: "{expected}\n" }
-  })
+  expect run_on(input, "-p 0.1 -b 3 --csv") == success(expected)
 }
 
 test "required boundaries keep their own places among chosen ones" with scenarios {
@@ -260,10 +223,7 @@ test "required boundaries keep their own places among chosen ones" with scenario
     Dee,4.5,4,4.5 to under 5.0,no
     Elm,6.2,5,5.0 or more,no
     """
-  with_tool(() => {
-    expect run_command("- -p 0.1 -b 5 -r -0.0 -r 3 -r 4.500e0 --csv", input: input)
-      == CommandResult { stdout: "{expected}\n" }
-  })
+  expect run_on(input, "-p 0.1 -b 5 -r -0.0 -r 3 -r 4.500e0 --csv") == success(expected)
 }
 
 test "the table has every region, with zero apart from missing" with scenarios {
@@ -277,7 +237,7 @@ test "the table has every region, with zero apart from missing" with scenarios {
     Oak,"1,480",2,"1,000 or more",2,200 or more,2,"1,100 or more",no
     """
   with_tool(() => {
-    expect run_command("rents.csv -p 1 -b 2 --csv") == CommandResult { stdout: "{expected}\n" }
+    expect run_command("rents.csv -p 1 -b 2 --csv") == success(expected)
   })
 }
 
@@ -314,87 +274,71 @@ test "what's printed keeps every rule" (seed: u64) with scenarios {
     input.add("r{at},{value.map(units => Thousandths.units(units).text()) else ""}\n")
   }
 
-  with_tool(() => {
-    options = "-p {Thousandths.units(step)} -b {band_count} -r {required} --csv"
-    rows = csv.rows(run_command("- {options}", input: input).stdout, ',')[1..]
-    expect rows.size == values.size
+  options = "-p {Thousandths.units(step)} -b {band_count} -r {required} --csv"
+  rows = csv.rows(run_on(input, options).stdout, ',')[1..]
+  expect rows.size == values.size
 
-    // There's one legend if the required boundary is the only one, or each figure needs a band.
-    distinct = Set.of(rows.map(row => row[1]).filter(figure => figure != "")).size
-    band_columns: List<Int> = if band_count == 2 or band_count == distinct {
-      [2]
-    } else {
-      [2, 4, 6]
-    }
+  // There's one legend if the required boundary is the only one, or each figure needs a band.
+  distinct = Set.of(rows.map(row => row[1]).filter(figure => figure != "")).size
+  band_columns: List<Int> = if band_count == 2 or band_count == distinct { [2] } else { [2, 4, 6] }
 
-    for column in band_columns {
-      labels = Set.of(rows.map(row => row[column + 1])).keys().filter(label => label != "No data")
-      expect labels.size == band_count
-      expect labels.any(
-        label => label.words().first() is some(low) and low != "Under" and as_read(low) == required
-      )
+  for column in band_columns {
+    labels = Set.of(rows.map(row => row[column + 1])).keys().filter(label => label != "No data")
+    expect labels.size == band_count
+    expect labels.any(
+      label => label.words().first() is some(low) and low != "Under" and as_read(low) == required
+    )
 
-      for at, row in rows {
-        if values[at] is some(value) {
-          figure = as_read(row[1])
-          expect figure.units % step == 0 and 2 * (figure.units - value).abs() <= step
-          expect labels.filter(label => agrees(label, figure)) == [row[column + 1]]
-        } else {
-          expect row[1] == "" and row[column] == "" and row[column + 1] == "No data"
-        }
+    for at, row in rows {
+      if values[at] is some(value) {
+        figure = as_read(row[1])
+        expect figure.units % step == 0 and 2 * (figure.units - value).abs() <= step
+        expect labels.filter(label => agrees(label, figure)) == [row[column + 1]]
+      } else {
+        expect row[1] == "" and row[column] == "" and row[column + 1] == "No data"
       }
     }
+  }
 
-    for row in rows {
-      is_settled = band_columns.all(column => row[column] == row[2])
-      expect row[2 + 2 * band_columns.size] == if is_settled { "no" } else { "yes" }
-    }
-  })
+  for row in rows {
+    is_settled = band_columns.all(column => row[column] == row[2])
+    expect row[2 + 2 * band_columns.size] == if is_settled { "no" } else { "yes" }
+  }
 }
 
 test "one band has no boundary" with scenarios {
-  with_tool(() => {
-    expect run_command("- -p 1 -b 1", input: "a,b\nAsh,5\n").stdout
-      .contains("1  Any value        1")
-  })
+  expect run_on("a,b\nAsh,5\n", "-p 1 -b 1").stdout.contains("1  Any value        1")
 }
 
 test "when no legend is possible, it says why" with scenarios {
-  why = "no legend is possible:"
   with_tool(() => {
-    expect run_command("rents.csv -p 1000") == refusal(
-      1,
-      "{why} the printed figures can fill only 2 bands, since equal ones share a band",
-    )
+    expect run_command("rents.csv -p 1000")
+      == impossible("the printed figures can fill only 2 bands, since equal ones share a band")
     expect run_command("rents.csv -p 1 -b 2 -r 300 -r 500")
-      == refusal(1, "{why} the required boundaries need at least 3 bands")
-    expect run_command("rents.csv -p 1 -r -1.5") == refusal(
-      1,
-      "{why} no printed figure is in \"Under -1.5\", so a required boundary leaves a band empty",
+      == impossible("the required boundaries need at least 3 bands")
+    expect run_command("rents.csv -p 1 -r -1.5") == impossible(
+      "no printed figure is in \"Under -1.5\", so a required boundary leaves a band empty"
     )
-    expect run_command("- -p 1", input: "a,b\nAsh,\n") == refusal(1, "{why} no region has a value")
+    expect run_command("- -p 1", input: "a,b\nAsh,\n") == impossible("no region has a value")
   })
 }
 
 test "bad input is refused" with scenarios {
   with_tool(() => {
-    expect run_command("x -p 1") == refusal(2, "\"x\": no such file or folder")
-    expect run_command("- -p 1", input: [0xff]) == refusal(2, "the file isn't UTF-8")
+    expect run_command("x -p 1") == bad_input("\"x\": no such file or folder")
+    expect run_command("- -p 1", input: [0xff]) == bad_input("the file isn't UTF-8")
     expect run_command("- -p 1", input: "a,b\nAsh,$5\n")
-      == refusal(2, "line 2: \"$5\" isn't a number. If it means no data, name it with --missing")
+      == bad_input("line 2: \"$5\" isn't a number. If it means no data, name it with --missing")
     expect run_command("rents.csv -p 1e-16")
-      == refusal(2, "420 has more than 18 digits when it's counted in steps of 0.0000000000000001")
+      == bad_input("420 has more than 18 digits when it's counted in steps of 0.0000000000000001")
   })
 }
 
 test "a long average is blamed for the digits that it adds to a figure" with scenarios {
   input = "region,density\nAsh,50\nBay,90\nCam,12000\n"
-  with_tool(() => {
-    expect run_command("- -p 1 -b 2 -r 94.28571428571429", input: input) == refusal(
-      2,
-      "the required boundary 94.28571428571429 takes a figure or boundary past 18 digits. Give it with fewer places",
-    )
-  })
+  expect run_on(input, "-p 1 -b 2 -r 94.28571428571429") == bad_input(
+    "the required boundary 94.28571428571429 takes a figure or boundary past 18 digits. Give it with fewer places"
+  )
 }
 
 test "at the edge of 18 digits, the number that has to change is quoted" with scenarios {
@@ -412,11 +356,9 @@ test "at the edge of 18 digits, the number that has to change is quoted" with sc
     ("-p 1e-19 -r 0.5", "0", "0.5 {too_long} 0.0000000000000000001"),
     ("-p 1000 -r 5", "1e18", "1,000,000,000,000,000,000 {too_long} 1"),
   ]
-  with_tool(() => {
-    for (options, value, message) in cases {
-      expect run_command("- {options}", input: "a,b\nAsh,\"{value}\"\n") == refusal(2, message)
-    }
-  })
+  for (options, value, message) in cases {
+    expect run_on("a,b\nAsh,\"{value}\"\n", options) == bad_input(message)
+  }
 }
 
 test "the options choose the columns and the marks for missing values" with scenarios {
@@ -427,26 +369,22 @@ test "the options choose the columns and the marks for missing values" with scen
     Elm,,,No data,no
     Fir,,,No data,no
     """
-  with_tool(() => {
-    options = "--name town --value rent --missing -999 --missing .. --csv"
-    expect run_command("- -p 1 -b 1 {options}", input: input)
-      == CommandResult { stdout: "{expected}\n" }
-  })
+  options = "--name town --value rent --missing -999 --missing .. --csv"
+  expect run_on(input, "-p 1 -b 1 {options}") == success(expected)
 }
 
 test "a file that's refused is told what to mend" with scenarios {
   with_tool(() => {
-    expect run_command("- -p 1", input: "Ash,5\n") == refusal(
-      2,
-      "the first line has to be headings. If the values' heading isn't a word, give it with --value",
+    expect run_command("- -p 1", input: "Ash,5\n") == bad_input(
+      "the first line has to be headings. If the values' heading isn't a word, give it with --value"
     )
     expect run_command("- -p 1", input: "a,b,c\n")
-      == refusal(2, "choose two columns with --name and --value. The file has: a, b, c")
+      == bad_input("choose two columns with --name and --value. The file has: a, b, c")
     expect run_command("rents.csv -p 1 --value pay")
-      == refusal(2, "there's no column named \"pay\". The file has: region, rent")
-    expect run_command("- -p 1", input: "a,b\n,1\n") == refusal(2, "line 2: the region has no name")
+      == bad_input("there's no column named \"pay\". The file has: region, rent")
+    expect run_command("- -p 1", input: "a,b\n,1\n") == bad_input("line 2: the region has no name")
     expect run_command("- -p 1", input: "a,b\nAsh,1\nAsh,2\n")
-      == refusal(2, "line 3: Ash is also on line 2")
+      == bad_input("line 3: Ash is also on line 2")
   })
 }
 
@@ -461,10 +399,10 @@ test "bad options are refused" with scenarios {
 test "if Python doesn't answer, nothing is printed and the exit code is 3" with scenarios {
   with_tool(() => {
     Rounding.count_units.answer_next(:malformed)
-    expect run_command("rents.csv -p 1") == refusal(3, "Python didn't answer")
+    expect run_command("rents.csv -p 1") == internal_error("Python didn't answer")
 
     Search.propose.answer_next(:malformed)
-    expect run_command("rents.csv -p 1") == refusal(3, "Python didn't answer")
+    expect run_command("rents.csv -p 1") == internal_error("Python didn't answer")
   })
 }
 
@@ -474,7 +412,7 @@ test "if the search breaks a rule, nothing is printed and the exit code is 3" wi
     for format in ["", "--csv"] {
       Search.propose.answer_next(:ok([moved]))
       expect run_command("rents.csv -p 1 -b 2 -r 999 {format}")
-        == refusal(3, "the search broke a rule, so nothing is offered")
+        == internal_error("the search broke a rule, so nothing is offered")
     }
   })
 }
@@ -483,7 +421,7 @@ test "if the rounding is wrong, nothing is printed and the exit code is 3" with 
   with_tool(() => {
     Rounding.count_units.answer_next(:ok([0, 420, 999, 1130, 1480]))
     expect run_command("rents.csv -p 1")
-      == refusal(3, "the rounding was wrong, so nothing is offered")
+      == internal_error("the rounding was wrong, so nothing is offered")
   })
 }
 
@@ -507,7 +445,7 @@ test "if Python crashes, nothing is printed and the exit code is 3" with scenari
   with Search = CrashingSearch {} {
     with_tool(() => {
       expect run_command("rents.csv -p 1")
-        == refusal(3, "the run broke down, so nothing is offered")
+        == internal_error("the run broke down, so nothing is offered")
     })
   }
 }

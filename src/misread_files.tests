@@ -1,41 +1,24 @@
 // Runs the command on files that could be mapped wrongly without the editor noticing.
-import server/scenarios { CommandResult, run_command }
-import ./main
-
-fn check_run(options: Str, input: Str, expected: CommandResult) {
-  scenarios.run(main.main, autostart: false, () => {
-    expect run_command("- {options}", input: input) == expected
-  })
-}
-
-fn check_prints(options: Str, input: Str, lines: Str) {
-  check_run(options, input, CommandResult { stdout: "{lines}\n" })
-}
-
-fn check_refuses(options: Str, input: Str, message: Str) {
-  check_run(options, input, CommandResult { exit_code: 2, stderr: "legends: {message}\n" })
-}
+import server/scenarios
+import ./command_tests/helpers { bad_input, run_on, success }
 
 const other_separator = "a heading has a semicolon or a tab. Save the file with commas between its columns, or if it has them, give --value"
 
 test "a semicolon file doesn't get a legend of its cents" with scenarios {
   headings = each("Kreis;Miete (EUR, netto)", "Kreis;Miete", `"Kreis";"Miete"`)
   input = "{headings}\nAachen;8,95\nBonn;11,20\nCelle;6,75\n"
-  check_refuses("--precision 0.01 --bands 3", input, other_separator)
+  expect run_on(input, "--precision 0.01 --bands 3") == bad_input(other_separator)
 }
 
 test "a file of tabs doesn't lose its thousands" with scenarios {
   input = "\trent, monthly\nAsh\t1,950\nBay\t2,100\n"
-  check_refuses("--precision 1 --bands 2 --csv", input, other_separator)
+  expect run_on(input, "--precision 1 --bands 2 --csv") == bad_input(other_separator)
 }
 
 test "ditto marks don't lose a region" with scenarios {
   input = "region,rent,source\nAsh,900,ONS\nBay,1000,\"\nCam,2100,\"\nDee,1200,VOA\n"
-  check_refuses(
-    "--precision 1 --bands 2 --value rent --csv",
-    input,
-    "line 3: a cell runs on to the next line. Check its quotes",
-  )
+  expect run_on(input, "--precision 1 --bands 2 --value rent --csv")
+    == bad_input("line 3: a cell runs on to the next line. Check its quotes")
 }
 
 test "a totals row and a code for no data are named" with scenarios {
@@ -55,7 +38,7 @@ test "a totals row and a code for no data are named" with scenarios {
     Lowest figure: -666,666,666 (Cam)
     Highest figure: 3,400 (Total)
     """
-  check_prints("--precision 1 --bands 5", input, expected)
+  expect run_on(input, "--precision 1 --bands 5") == success(expected)
 }
 
 test "the columns are named as they were used, whatever their order" with scenarios {
@@ -72,7 +55,7 @@ test "the columns are named as they were used, whatever their order" with scenar
     Lowest figure: 900 (1001)
     Highest figure: 1,900 (6037)
     """
-  check_prints("--precision 1 --bands 2 --name fips", input, expected)
+  expect run_on(input, "--precision 1 --bands 2 --name fips") == success(expected)
 }
 
 test "of regions with the same figure the first is named, and odd headings keep to one line"
@@ -91,7 +74,7 @@ test "of regions with the same figure the first is named, and odd headings keep 
     Lowest figure: 0.0 (Cam)
     Highest figure: 7.5 (Bay)
     """
-  check_prints("--precision 0.1 --bands 2", input, expected)
+  expect run_on(input, "--precision 0.1 --bands 2") == success(expected)
 }
 
 test "with --value, a heading may have a semicolon" with scenarios {
@@ -108,7 +91,8 @@ test "with --value, a heading may have a semicolon" with scenarios {
     Lowest figure: 850 (Ash; North)
     Highest figure: 1,240 (Bay)
     """
-  check_prints("--precision 1 --bands 2 --value 'Estimate; median rent'", input, expected)
+  expect run_on(input, "--precision 1 --bands 2 --value 'Estimate; median rent'")
+    == success(expected)
 }
 
 test "the last lines show names and headings as the tables do" with scenarios {
@@ -118,7 +102,5 @@ test "the last lines show names and headings as the tables do" with scenarios {
     Lowest figure: 1 (Ash\u{fffd}[31m\u{fffd}North)
     Highest figure: 2 (Bay\u{fffd}\u{fffd})
     """
-  scenarios.run(main.main, autostart: false, () => {
-    expect run_command("- -p 1 -b 2", input: input).stdout.ends_with("\n\n{expected}\n")
-  })
+  expect run_on(input, "-p 1 -b 2").stdout.ends_with("\n\n{expected}\n")
 }

@@ -3,7 +3,7 @@
 import csv
 import random
 import server/scenarios { CommandResult, run_command }
-import ./main
+import ./command_tests/helpers { with_tool }
 
 // Its numbers are in thousandths.
 data Request {
@@ -313,7 +313,7 @@ test "every cell of the comparison and the CSV follows from the printed boundari
     with scenarios {
   var rng = random.new(seed)
   request = draw_request(edit rng)
-  scenarios.run(main.main, autostart: false, () => check_outputs(request))
+  with_tool(() => check_outputs(request))
 }
 
 // Returns the cells of both outputs, without those that label a band.
@@ -346,7 +346,7 @@ test "closed labels follow from the printed boundaries too, and nothing else cha
   var rng = random.new(seed)
   request = draw_request(edit rng)
   closed = Request { ..request, is_closed: true }
-  scenarios.run(main.main, autostart: false, () => {
+  with_tool(() => {
     check_outputs(closed)
     expect all_but_labels(closed) == all_but_labels(request)
   })

@@ -2,7 +2,7 @@
 // is found by running it again with the required boundaries' decimal places left off.
 import random
 import server/scenarios { CommandResult, run_command }
-import ./main
+import ./command_tests/helpers { with_tool }
 
 data Numeral { whole: Text, fraction: Text }
 
@@ -50,7 +50,7 @@ test "a boundary's places are blamed just when the request would fit without the
     if boundary.needed_places() > finest.needed_places() { finest = boundary }
   }
 
-  scenarios.run(main.main, autostart: false, () => {
+  with_tool(() => {
     given = run_with(precision, value, required.map(boundary => boundary.text()))
     shortened = run_with(precision, value, required.map(boundary => boundary.whole))
     if shortened.exit_code == 2 {
