@@ -1,6 +1,5 @@
-// The tests in this folder run the real main, and the real Python, on a simulated machine. Each
-// file has one topic, and they all share these helpers. A test of one module goes beside that
-// module.
+// The tests in this folder run the real main, and the real Python, on a simulated machine. There's
+// a file for each topic, and all use these helpers. A test of one module goes beside that module.
 import server/scenarios { CommandResult, run_command }
 import ../main
 

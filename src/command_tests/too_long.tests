@@ -1,9 +1,61 @@
-// Runs the command on numbers near the limit of 18 digits. Whether a refusal blames the right one
-// is found by running it again with the required boundaries' decimal places left off.
+// Runs the command on numbers near the limit of 18 digits.
 import random
 import server/scenarios { CommandResult, run_command }
-import ./command_tests/helpers { with_tool }
+import ./helpers { bad_input, run_on, success, with_tool }
 
+test "a required boundary's zeros don't count toward the 18 digits" with scenarios {
+  input = "region,density\nAsh,50\nBay,90\nCam,12000\n"
+  expected = """
+    Legend A (balanced, tightest, roundest): fit 99.9%
+    Band  Label                         Regions
+       1  Under 94.50000000000000000          2
+       2  94.50000000000000000 or more        1
+
+    There's no other way to group these figures.
+
+    Columns: names from "region", values from "density"
+    Lowest figure: 50 (Ash)
+    Highest figure: 12,000 (Cam)
+    """
+  expect run_on(input, "-p 1 -b 2 -r 94.50000000000000000") == success(expected)
+}
+
+test "a precision that's too fine makes a figure too long" with scenarios {
+  with_tool(() => {
+    expect run_command("rents.csv -p 1e-16")
+      == bad_input("420 has more than 18 digits when it's counted in steps of 0.0000000000000001")
+  })
+}
+
+test "a long average is blamed for the digits that it adds to a figure" with scenarios {
+  input = "region,density\nAsh,50\nBay,90\nCam,12000\n"
+  expect run_on(input, "-p 1 -b 2 -r 94.28571428571429") == bad_input(
+    "the required boundary 94.28571428571429 takes a figure or boundary past 18 digits. Give it with fewer places"
+  )
+}
+
+test "at the edge of 18 digits, the number that has to change is quoted" with scenarios {
+  nines = "999,999,999,999,999,999"
+  too_long = "has more than 18 digits when it's counted in steps of"
+  too_fine = "takes a figure or boundary past 18 digits. Give it with fewer places"
+  cases: List<(Text, Text, Text)> = [
+    ("-p 1 -r 0.50", "{nines}.4", "the required boundary 0.50 {too_fine}"),
+    ("-p 1 -r 0.50", "{nines}.5", "{nines}.5 {too_long} 0.1"),
+    ("-p 1 -r 0.5", "9{nines.replace(",", "")}9.5", "99,{nines}.5 {too_long} 0.1"),
+    ("-p 1 -r {nines}.5", "0", "the required boundary {nines}.5 {too_fine}"),
+    ("-p 1 -r 1e-18", "1", "the required boundary 0.000000000000000001 {too_fine}"),
+
+    // Here the precision is at fault, or a boundary that has no decimal places.
+    ("-p 1e-19 -r 0.5", "0", "0.5 {too_long} 0.0000000000000000001"),
+    ("-p 1000 -r 5", "1e18", "1,000,000,000,000,000,000 {too_long} 1"),
+  ]
+  for (options, value, message) in cases {
+    expect run_on("a,b\nAsh,\"{value}\"\n", options) == bad_input(message)
+  }
+}
+
+// The last test draws its numbers. Whether a refusal blames the right one is found by running the
+// command again with the required boundaries' decimal places left off.
 data Numeral { whole: Text, fraction: Text }
 
 fn Numeral.text(self) -> Text { "{@whole}.{@fraction}".trim_suffix(".") }

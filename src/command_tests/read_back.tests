@@ -1,9 +1,10 @@
-// Runs the command on drawn requests. Only the boundaries are taken from what it prints. The rest
-// of both outputs is worked out again from them, with none of the program's code.
+// Runs the command on drawn requests, and reads back what it prints with none of the program's
+// code. The first two tests take only the boundaries, and work out the rest of both outputs from
+// them.
 import csv
 import random
 import server/scenarios { CommandResult, run_command }
-import ./command_tests/helpers { with_tool }
+import ./helpers { run_on, with_tool }
 
 // Its numbers are in thousandths.
 data Request {
@@ -350,4 +351,68 @@ test "closed labels follow from the printed boundaries too, and nothing else cha
     check_outputs(closed)
     expect all_but_labels(closed) == all_but_labels(request)
   })
+}
+
+// The last test works out no label. It compares each figure with those that were printed, as a
+// newspaper's reader would.
+fn as_read(printed: Str) -> Thousandths {
+  Thousandths.read(printed.replace(",", "")) else panic("a reader can read it")
+}
+
+fn agrees(label: Str, figure: Thousandths) -> Bool {
+  match label.words().list() {
+    ["Under", high] => figure < as_read(high)
+    [low, "to", "under", high] => as_read(low) <= figure < as_read(high)
+    [low, "or", "more"] => as_read(low) <= figure
+    else => false
+  }
+}
+
+test "what's printed keeps every rule" (seed: u64) with scenarios {
+  var rng = random.new(seed)
+  step = 10.pow(rng.below(7))
+  band_count = 2 + rng.below(4)
+  required = Thousandths.units(rng.below(8 * step) - 4 * step)
+
+  // The first five values make the brief possible. The rest crowd together, or are missing.
+  var values: List<Int?> = [-90 * step, -20 * step, 0, 20 * step, 90 * step]
+  for _ in 0..rng.below(20) {
+    values.push(if rng.below(5) == 0 { none } else { rng.below(12 * step) - 6 * step })
+  }
+
+  var input = "region,value\n"
+  for at, value in values {
+    input.add("r{at},{value.map(units => Thousandths.units(units).text()) else ""}\n")
+  }
+
+  options = "-p {Thousandths.units(step)} -b {band_count} -r {required} --csv"
+  rows = csv.rows(run_on(input, options).stdout, ',')[1..]
+  expect rows.size == values.size
+
+  // There's one legend if the required boundary is the only one, or each figure needs a band.
+  distinct = Set.of(rows.map(row => row[1]).filter(figure => figure != "")).size
+  band_columns: List<Int> = if band_count == 2 or band_count == distinct { [2] } else { [2, 4, 6] }
+
+  for column in band_columns {
+    labels = Set.of(rows.map(row => row[column + 1])).keys().filter(label => label != "No data")
+    expect labels.size == band_count
+    expect labels.any(
+      label => label.words().first() is some(low) and low != "Under" and as_read(low) == required
+    )
+
+    for at, row in rows {
+      if values[at] is some(value) {
+        figure = as_read(row[1])
+        expect figure.units % step == 0 and 2 * (figure.units - value).abs() <= step
+        expect labels.filter(label => agrees(label, figure)) == [row[column + 1]]
+      } else {
+        expect row[1] == "" and row[column] == "" and row[column + 1] == "No data"
+      }
+    }
+  }
+
+  for row in rows {
+    is_settled = band_columns.all(column => row[column] == row[2])
+    expect row[2 + 2 * band_columns.size] == if is_settled { "no" } else { "yes" }
+  }
 }

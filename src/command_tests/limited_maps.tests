@@ -1,6 +1,6 @@
 // Runs the command with --min-regions and --max-regions.
 import server/scenarios { CommandResult, run_command }
-import ./command_tests/helpers { impossible, run_on, success, with_tool }
+import ./helpers { impossible, run_on, success, with_tool }
 
 const minimum_fails = "the minimum number of regions in a band can't be kept."
 const maximum_fails = "the maximum number of regions in a band can't be kept."

@@ -1,6 +1,43 @@
-// Runs the command on files that could be mapped wrongly without the editor noticing.
-import server/scenarios
-import ./command_tests/helpers { bad_input, run_on, success }
+// Runs the command on odd and bad files, including those that could be mapped wrongly without the
+// editor noticing.
+import server/scenarios { run_command }
+import ./helpers { bad_input, run_on, success, with_tool }
+
+test "the options choose the columns and the marks for missing values" with scenarios {
+  input = "id,town,rent\n7,Ash,0\n8,Elm,-999.0\n9,Fir,..\n"
+  expected = """
+    region,figure,band_A,label_A,depends_on_choice
+    Ash,0,1,Any value,no
+    Elm,,,No data,no
+    Fir,,,No data,no
+    """
+  options = "--name town --value rent --missing -999 --missing .. --csv"
+  expect run_on(input, "-p 1 -b 1 {options}") == success(expected)
+}
+
+test "bad input is refused" with scenarios {
+  with_tool(() => {
+    expect run_command("x -p 1") == bad_input("\"x\": no such file or folder")
+    expect run_command("- -p 1", input: [0xff]) == bad_input("the file isn't UTF-8")
+    expect run_command("- -p 1", input: "a,b\nAsh,$5\n")
+      == bad_input("line 2: \"$5\" isn't a number. If it means no data, name it with --missing")
+  })
+}
+
+test "a file that's refused is told what to mend" with scenarios {
+  with_tool(() => {
+    expect run_command("- -p 1", input: "Ash,5\n") == bad_input(
+      "the first line has to be headings. If the values' heading isn't a word, give it with --value"
+    )
+    expect run_command("- -p 1", input: "a,b,c\n")
+      == bad_input("choose two columns with --name and --value. The file has: a, b, c")
+    expect run_command("rents.csv -p 1 --value pay")
+      == bad_input("there's no column named \"pay\". The file has: region, rent")
+    expect run_command("- -p 1", input: "a,b\n,1\n") == bad_input("line 2: the region has no name")
+    expect run_command("- -p 1", input: "a,b\nAsh,1\nAsh,2\n")
+      == bad_input("line 3: Ash is also on line 2")
+  })
+}
 
 const other_separator = "a heading has a semicolon or a tab. Save the file with commas between its columns, or if it has them, give --value"
 

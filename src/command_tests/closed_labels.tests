@@ -1,7 +1,7 @@
 // Runs the command with --closed-labels.
 import csv
 import server/scenarios { run_command }
-import ./command_tests/helpers { impossible, run_on, success, success_with_warning, with_tool }
+import ./helpers { impossible, run_on, success, success_with_warning, with_tool }
 
 test "a band ends just short of the next, and the column is as wide as it needs" with scenarios {
   input = """
