@@ -15,6 +15,63 @@ test "the options choose the columns and the marks for missing values" with scen
   expect run_on(input, "-p 1 -b 1 {options}") == success(expected)
 }
 
+test "a spreadsheet's untidy export is read" with scenarios {
+  input = "\u{feff}town, rent\r\n\"Ash, North\",640\r\n,\r\n Bay ,810\r\nCam, n/a\r\n\r\nDee,\"1,130\"\r\nElm,1199.50\r\nFen,1740\r\nGap,\"2,480\""
+  expected = """
+    Legend A (balanced, tightest, roundest): fit 99.8%
+    Band  Label                 Regions
+       1  Under 700                   1
+       2  700 to under 1,000          1
+       3  1,000 to under 1,500        2
+       4  1,500 to under 2,000        1
+       5  2,000 or more               1
+          No data                     1
+
+    Legend B (runner-up): fit 99.3%
+    Band  Label                 Regions
+       1  Under 1,000                 2
+       2  1,000 to under 1,200        1
+       3  1,200 to under 1,500        1
+       4  1,500 to under 2,000        1
+       5  2,000 or more               1
+          No data                     1
+
+    Legend C (runner-up): fit 97.7%
+    Band  Label                 Regions
+       1  Under 700                   1
+       2  700 to under 1,200          2
+       3  1,200 to under 1,500        1
+       4  1,500 to under 2,000        1
+       5  2,000 or more               1
+          No data                     1
+
+    The choice of legend changes the band of 2 regions:
+    Region  Figure  A  B  C
+    Bay        810  2  1  2
+    Dee      1,130  3  2  2
+
+    Columns: names from "town", values from "rent"
+    Lowest figure: 640 (Ash, North)
+    Highest figure: 2,480 (Gap)
+    """
+  expect run_on(input, "-p 1") == success(expected)
+}
+
+test "values may have exponents, and a name gets no spreadsheet escape" with scenarios {
+  input = "id,change,town\n1,-2.675,Ash\n2,-4e-3,=Bay\n3,-999.0,Cam\n4,..,Dee\n5,2675E-3,Elm\n"
+  expected = """
+    region,figure,band_A,label_A,depends_on_choice
+    Ash,-2.68,1,Under 0,no
+    =Bay,0.00,2,0 to under 1,no
+    Cam,,,No data,no
+    Dee,,,No data,no
+    Elm,2.68,3,1 or more,no
+    """
+  options =
+    "--precision 0.01 --bands 3 --csv --name town --value change --missing -999 --missing .."
+  expect run_on(input, options) == success(expected)
+}
+
 test "bad input is refused" with scenarios {
   with_tool(() => {
     expect run_command("x -p 1") == bad_input("\"x\": no such file or folder")
@@ -39,12 +96,29 @@ test "a file that's refused is told what to mend" with scenarios {
   })
 }
 
+test "a row of the wrong width, or a repeated heading, is refused with its line" with scenarios {
+  expect run_on("region,rent\nAsh,950\n\nBay,1,200\n", "--precision 1 --bands 2")
+    == bad_input("a row has a different number of cells than the header, on line 4")
+  expect run_on("region,rent, rent\nAsh,950,980\n", "--precision 1 --bands 1 --value rent")
+    == bad_input("two columns have the same name, on line 1")
+}
+
+test "a file that isn't valid CSV is refused in the library's words" with scenarios {
+  expect run_on("a,\"b\nAsh,1\n", "-p 1") == bad_input("a quote isn't closed, on line 1")
+  expect run_on("a,b\nAsh,\"1\n", "-p 1") == bad_input("a quote isn't closed, on line 2")
+}
+
 const other_separator = "a heading has a semicolon or a tab. Save the file with commas between its columns, or if it has them, give --value"
 
 test "a semicolon file doesn't get a legend of its cents" with scenarios {
   headings = each("Kreis;Miete (EUR, netto)", "Kreis;Miete", `"Kreis";"Miete"`)
   input = "{headings}\nAachen;8,95\nBonn;11,20\nCelle;6,75\n"
   expect run_on(input, "--precision 0.01 --bands 3") == bad_input(other_separator)
+}
+
+test "a semicolon is blamed before a misplaced quote or a repeated heading" with scenarios {
+  input = each("\r\n\"Kreis\";\"Miete\"\r\n\"Bonn\";11\r\n\"Celle\";7\r\n", "a;b,a;b\nAsh,1\n")
+  expect run_on(input, "--precision 1 --bands 2") == bad_input(other_separator)
 }
 
 test "a file of tabs doesn't lose its thousands" with scenarios {

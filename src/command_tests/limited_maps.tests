@@ -46,6 +46,12 @@ test "a request that's impossible without limits keeps its reason" with scenario
   expect run_on(input, "-p 1 {options} --min-regions 90% --max-regions 1%") == impossible(reason)
 }
 
+test "a maximum isn't blamed if rounding leaves too few figures" with scenarios {
+  input = "region,rent\nAsh,850\nBay,949\nCam,950\nDee,1049\n"
+  expect run_on(input, "--precision 100 --bands 3 --max-regions 1")
+    == impossible("the printed figures can fill only 2 bands, since equal ones share a band")
+}
+
 test "a minimum above the maximum gets advice, which has no commas" with scenarios {
   input = "region,value\n" + List.filled_by(2401, at => "r{at},{at}\n").join("")
   (minimum, reason) = each(
@@ -198,6 +204,25 @@ test "a single legend is the only way within the limits" with scenarios {
     """
   expect run_on(input, "--precision 1 --bands 4 --require 1187.40 --min-regions 25%")
     == success(expected)
+}
+
+test "a limit that rules nothing out is still mentioned" with scenarios {
+  input = "region,value\nAsh,0.0\nBay,950\nCam,1200\n"
+  expected = """
+    Regions in a band: at least 1
+
+    Legend A (balanced, tightest, roundest): fit 0.0%
+    Band  Label      Regions
+       1  Any value        2
+          No data          1
+
+    There's no other way to group these figures within the limits.
+
+    Columns: names from "region", values from "value"
+    Lowest figure: 950 (Bay)
+    Highest figure: 1,200 (Cam)
+    """
+  expect run_on(input, "--precision 1 --bands 1 --min-regions 1 --missing 0") == success(expected)
 }
 
 test "the figures over the maximum are listed lowest first, with commas" with scenarios {

@@ -34,6 +34,13 @@ test "a long average is blamed for the digits that it adds to a figure" with sce
   )
 }
 
+test "a value that rounds up to 19 digits is blamed, and not the boundary" with scenarios {
+  input = "region,value\nAsh,0\nBay,999999999999999999.5\n"
+  expect run_on(input, "--precision 1 --bands 2 --require 0.50") == bad_input(
+    "999,999,999,999,999,999.5 has more than 18 digits when it's counted in steps of 0.1"
+  )
+}
+
 test "at the edge of 18 digits, the number that has to change is quoted" with scenarios {
   nines = "999,999,999,999,999,999"
   too_long = "has more than 18 digits when it's counted in steps of"
