@@ -4,6 +4,8 @@ import io
 import system
 import tasks
 import ./atlas { Atlas }
+import ./columns { Layout }
+import ./file_problem { Problem }
 import ./labels { LabelForm }
 import ./legend { BandCount }
 import ./limit { Limit, TypedLimits }
@@ -62,8 +64,8 @@ fn read_regions(options: Options) -> regions.Dataset {
     fail failure(:bad_input, "{e}")
   }
 
-  text = bytes.utf8() else fail failure(:bad_input, "the file isn't UTF-8")
-  layout = regions.Layout {
+  text = bytes.utf8() else fail failure(:bad_input, "{Problem.not_utf8}")
+  layout = Layout {
     name_column: options.name,
     value_column: options.value,
     missing_marks: options.missing,

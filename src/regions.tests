@@ -53,7 +53,7 @@ test "columns aren't guessed" {
 
 test "only a blank heading may be repeated" {
   layout = Layout { value_column: "rent" }
-  expect read("town,rent, rent\n", layout) fails csv.ParseError { line: 1, kind: :duplicate_column }
+  expect read("town,rent, rent\n", layout) fails Problem.repeated_heading(1)
   expect read("town,rent,,\nAsh,950,,\n", layout).regions == [known("Ash", 950)]
 }
 
@@ -71,7 +71,7 @@ test "a bad row is refused with its line" {
   expect read("town,rent\nAsh,1\nElm,9S0\n", Layout {}) fails Problem.not_a_number(3, "9S0")
   expect read("town,rent\nAsh,1\n\nAsh,2\n", Layout {}) fails Problem.repeated_name(4, "Ash", 2)
   expect read("town,rent\n,1\n", Layout {}) fails Problem.no_name(2)
-  expect read("town,rent\nAsh,1,200\n", Layout {}) fails csv.ParseError { line: 2, .. }
+  expect read("town,rent\nAsh,1,200\n", Layout {}) fails Problem.wrong_cell_count(2)
 }
 
 // A drawn file, and the regions that it stands for.
@@ -153,7 +153,7 @@ test "blank rows change nothing, and any other row has to fit the headings" (see
   expect read(text, sample.layout).regions == sample.regions
 
   misfit = pick(edit rng, ["1", "1,2", "1,2,3,4", ",,,4"])
-  expect read(text + misfit, sample.layout) fails csv.ParseError { kind: :wrong_cell_count, .. }
+  expect read(text + misfit, sample.layout) fails Problem.wrong_cell_count(_)
 }
 
 // Writes the rows as some program might, with or without needless quotes, CRs and a byte-order
@@ -202,7 +202,7 @@ test "a semicolon or a tab anywhere in the headings needs the values' column nam
 test "a semicolon or a tab that's above or below the headings isn't blamed" {
   expect read("\t,\t\ntown,rent\nAsh,950\n", Layout {}).regions == [known("Ash", 950)]
   damaged = each("\t\ntown,\"rent\"s\nAsh;,1\n", "town,\"rent\nAsh;,1\n", "town,rent\rAsh;,1\r")
-  expect read(damaged, Layout {}) fails csv.ParseError { .. }
+  expect read(damaged, Layout {}) fails Problem.not_csv(_)
 }
 
 test "whatever its quotes, a file that's accepted has a region for each line that isn't blank" {
@@ -254,10 +254,10 @@ test "a row of several lines is refused at its first, whatever else is wrong wit
 }
 
 test "a quote that's never closed is reported as that, and a lone CR doesn't end a line" {
-  expect read("town,rent\nAsh,\"\nElm,1\n", Layout {}) fails csv.ParseError {
+  expect read("town,rent\nAsh,\"\nElm,1\n", Layout {}) fails Problem.not_csv(csv.ParseError {
     line: 2,
     kind: :unclosed_quote,
-  }
+  })
 
   expect read("town,rent\n\"Ash\rNorth\",1\n", Layout {}).regions == [known("Ash\rNorth", 1)]
 }

@@ -1,11 +1,11 @@
 // Words the legends on offer for an editor to compare.
 import unicode
 import ./atlas { Atlas }
+import ./columns { Columns }
 import ./groupings { find_crowds }
 import ./labels { LabelForm, band_number, is_label_of, labels_of, letter, missing_label }
 import ./legend { Band, Legend, admits }
 import ./offer { Choice }
-import ./regions { Columns }
 
 pub fn comparison(map: Atlas, columns: Columns, form: LabelForm) -> Text {
   var sections = List<Text>()
