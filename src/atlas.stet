@@ -1,7 +1,7 @@
 // Joins the regions to their figures and to the legends on offer.
 import ./amounts { equals_chain }
 import ./groupings { Obstacle, is_impossible }
-import ./labels { label }
+import ./labels { half_open_label }
 import ./legend { BandCount, Brief }
 import ./limit { TypedLimits }
 import ./offer { Offer }
@@ -111,7 +111,7 @@ fn explain(obstacle: Obstacle, scale: Scale, required: [TypedNumber]) -> Text {
   match obstacle {
     :no_figures => "no region has a value"
     :too_many_required(needed) => "the required boundaries need at least {needed} bands"
-    :nothing_in(band) => "no printed figure is in \"{label(band, scale, required)}\", so a required boundary leaves a band empty"
+    :nothing_in(band) => "no printed figure is in \"{half_open_label(band, scale, required, 0)}\", so a required boundary leaves a band empty"
     :too_few_figures(distinct) => "the printed figures can fill only {distinct.with_noun("band")}, since equal ones share a band"
     :minimum_too_high(largest) =>
       "the minimum number of regions in a band can't be kept. Try --min-regions {largest}"

@@ -34,19 +34,19 @@ pub fn labels_of(
 
   has_point =
     legend.boundaries.any(boundary => boundary_text(boundary, scale, required, 0).has('.'))
-  chosen_places = if form is :closed or has_point { -scale.step } else { 0 }
+  min_places = if form is :closed or has_point { scale.figure_places() } else { 0 }
   legend.bands.map(band => match form {
-    :half_open => label(band, scale, required, chosen_places)
-    :closed => closed_label(band, scale, required, chosen_places)
+    :half_open => half_open_label(band, scale, required, min_places)
+    :closed => closed_label(band, scale, required, min_places)
   })
 }
 
 // Each label says which side its boundaries are on, so no figure can seem to fit two.
-pub fn label(band: Band, scale: Scale, required: [TypedNumber], chosen_places: Int = 0) -> Text {
+pub fn half_open_label(band: Band, scale: Scale, required: [TypedNumber], min_places: Int) -> Text {
   claim is_label_of(result, band, scale, required, :half_open)
 
-  from = band.from.map(boundary => boundary_text(boundary, scale, required, chosen_places))
-  below = band.below.map(boundary => boundary_text(boundary, scale, required, chosen_places))
+  from = band.from.map(boundary => boundary_text(boundary, scale, required, min_places))
+  below = band.below.map(boundary => boundary_text(boundary, scale, required, min_places))
   proof words_of_labels(from else "", below else "")
   match (from, below) {
     (none, none) => "Any value"
@@ -56,13 +56,14 @@ pub fn label(band: Band, scale: Scale, required: [TypedNumber], chosen_places: I
   }
 }
 
-fn closed_label(band: Band, scale: Scale, required: [TypedNumber], chosen_places: Int) -> Text {
+fn closed_label(band: Band, scale: Scale, required: [TypedNumber], min_places: Int) -> Text {
   claim is_label_of(result, band, scale, required, :closed)
 
+  // The lowest and highest bands have an open end, and are worded alike in both forms.
   Band { from: some(start), below: some(next_start) } =
-    band else return label(band, scale, required, chosen_places)
+    band else return half_open_label(band, scale, required, min_places)
   end = scale.figure_below(next_start)
-  low = boundary_text(start, scale, required, chosen_places)
+  low = boundary_text(start, scale, required, min_places)
   high = scale.figure_text(end)
   proof words_of_labels(low, high)
 
@@ -80,12 +81,12 @@ fn closed_label(band: Band, scale: Scale, required: [TypedNumber], chosen_places
   if start == end { low } else { "{low} to {high}" }
 }
 
-fn boundary_text(boundary: Int, scale: Scale, required: [TypedNumber], chosen_places: Int) -> Text {
+// A required boundary has the places that were typed, and a chosen one has at least `min_places`.
+fn boundary_text(boundary: Int, scale: Scale, required: [TypedNumber], min_places: Int) -> Text {
   claim not result.has(' ') and is_bound(as_read(result), boundary, scale, required)
 
   number = scale.number(boundary)
-  text =
-    as_typed(required, number).map(typed => typed.text()) else scale.text(boundary, chosen_places)
+  text = as_typed(required, number).map(typed => typed.text()) else scale.text(boundary, min_places)
   prove is_bound(as_read(text), boundary, scale, required) by {
     if as_read(text) is some(seen) {
       // The text was printed from one of these two equal amounts, so it reads as both.

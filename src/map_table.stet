@@ -13,7 +13,7 @@ import ./scale { rounded_is_on_step }
 pub fn region_table(map: Atlas, form: LabelForm) -> Text {
   claim is_region_table(result, map, form)
 
-  wordings =
+  labels_by_legend =
     map.offer.choices.map(choice => labels_of(choice.legend, map.scale, map.required, form))
   var out = csv.Writer.for_programs(',', line_ending: :lf)
   headings = region_headings(map.offer.choices.size)
@@ -25,7 +25,7 @@ pub fn region_table(map: Atlas, form: LabelForm) -> Text {
     invariant rows.size == region + 1 and csv.is_written_table(out.pending_text(), rows, ',', false)
     invariant every done in 0..region { is_region_row(rows[done + 1], map, done, form) }
 
-    row = region_row(map, region, wordings, form)
+    row = region_row(map, region, labels_by_legend, form)
     spec written = out.pending_text()
     out.write_row(row)
     spec rows = rows + [row]
@@ -59,12 +59,16 @@ fn region_headings(choice_count: Int) -> List<Text> {
   headings
 }
 
-// `wordings` has each legend's labels.
-fn region_row(map: Atlas, region: Int, wordings: [List<Text>], form: LabelForm) -> List<Text> {
+fn region_row(
+  map: Atlas,
+  region: Int,
+  labels_by_legend: [List<Text>],
+  form: LabelForm,
+) -> List<Text> {
   require 0 <= region < map.regions.size
-  proved require wordings.size == map.offer.choices.size
+  proved require labels_by_legend.size == map.offer.choices.size
   proved require every at, choice in map.offer.choices {
-    are_labels_of(wordings[at], choice.legend, map.scale, map.required, form)
+    are_labels_of(labels_by_legend[at], choice.legend, map.scale, map.required, form)
   }
 
   claim is_region_row(result, map, region, form)
@@ -76,29 +80,21 @@ fn region_row(map: Atlas, region: Int, wordings: [List<Text>], form: LabelForm) 
 
     band = choice.legend.band_of[region]
     number = band_number(band)
-    wording = if band is some(own) { wordings[at][own] } else { "{missing_label}" }
+    label = if band is some(own) { labels_by_legend[at][own] } else { "{missing_label}" }
 
-    prove are_band_cells(number, wording, figure, choice.legend, region, map, form) by {
+    prove are_band_cells(number, label, figure, choice.legend, region, map, form) by {
       if band is some(own) and map.offer.brief.figures[region] is some(units) {
         // The figure is on a step, so it can't be in the gap after a closed label's end.
         if map.regions[region].value is some(value) {
           rounded_is_on_step(map.scale, units, value.amount())
         }
 
-        reader_agrees(
-          figure,
-          units,
-          wording,
-          choice.legend.bands[own],
-          map.scale,
-          map.required,
-          form,
-        )
+        reader_agrees(figure, units, label, choice.legend.bands[own], map.scale, map.required, form)
       }
     }
 
     row.push(number)
-    row.push(wording)
+    row.push(label)
   }
 
   row.push(if map.offer.is_contested(region) { "yes" } else { "no" })
@@ -123,7 +119,7 @@ spec fn is_region_row(row: [Text], map: Atlas, region: Int, form: LabelForm) -> 
 // contradict the label.
 spec fn are_band_cells(
   number: [u8],
-  wording: [u8],
+  label: [u8],
   figure: [u8],
   legend: Legend,
   region: Int,
@@ -132,8 +128,8 @@ spec fn are_band_cells(
 ) -> Bool {
   opaque
   if not 0 <= region < legend.band_of.size { return false }
-  band = legend.band_of[region] else return number == "" and wording == "No data"
+  band = legend.band_of[region] else return number == "" and label == "No data"
   number == signed_decimal(band + 1)
-    and is_label_of(wording, legend.bands[band], map.scale, map.required, form)
-    and belongs_under(figure, wording)
+    and is_label_of(label, legend.bands[band], map.scale, map.required, form)
+    and belongs_under(figure, label)
 }

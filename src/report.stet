@@ -4,7 +4,7 @@ import ./atlas { Atlas }
 import ./columns { Columns }
 import ./groupings { find_crowds }
 import ./labels { LabelForm, band_number, is_label_of, labels_of, letter, missing_label }
-import ./legend { Band, Legend, admits }
+import ./legend { Legend }
 import ./offer { Choice }
 
 pub fn comparison(map: Atlas, columns: Columns, form: LabelForm) -> Text {
@@ -13,7 +13,7 @@ pub fn comparison(map: Atlas, columns: Columns, form: LabelForm) -> Text {
   for at, choice in map.offer.choices { sections.push(legend_section(map, at, choice, form)) }
   sections.push(contested_section(map))
   if rounding_section(map) is some(section) { sections.push(section) }
-  sections.push(summary_section(map, columns))
+  sections.push(columns_and_extremes_section(map, columns))
   sections.join("\n")
 }
 
@@ -55,29 +55,30 @@ fn legend_rows(legend: Legend, map: Atlas, form: LabelForm) -> List<List<Text>> 
     result[legend.bands.size] is ["", "No data", count] and count == decimal_with_commas(unknown)
   }
 
-  wordings = labels_of(legend, map.scale, map.required, form)
-  var rows = List.filled_by(legend.bands.size, at => band_row(legend, at, wordings[at], map, form))
+  band_labels = labels_of(legend, map.scale, map.required, form)
+  var rows =
+    List.filled_by(legend.bands.size, at => band_row(legend, at, band_labels[at], map, form))
   missing = legend.brief.figures.count(figure => figure is none)
   if missing > 0 { rows.push(["", missing_label, missing.with_commas()]) }
   rows
 }
 
-fn band_row(legend: Legend, at: Int, wording: Text, map: Atlas, form: LabelForm) -> List<Text> {
+fn band_row(legend: Legend, at: Int, label: Text, map: Atlas, form: LabelForm) -> List<Text> {
   require 0 <= at < legend.bands.size
-  claim if is_label_of(wording, legend.bands[at], map.scale, map.required, form) {
+  claim if is_label_of(label, legend.bands[at], map.scale, map.required, form) {
     is_band_row(result, legend, at, map, form)
   }
 
-  [band_number(at), wording, legend.size_of(at).with_commas()]
+  [band_number(at), label, legend.size_of(at).with_commas()]
 }
 
 // The row has the band's number, its label, and how many figures fit that label, which isn't zero.
 spec fn is_band_row(row: [Text], legend: Legend, at: Int, map: Atlas, form: LabelForm) -> Bool {
   band = legend.bands.get(at) else return false
   size = legend.brief.count_in(band)
-  row is [number, wording, count]
+  row is [number, label, count]
     and number == signed_decimal(at + 1)
-    and is_label_of(wording, band, map.scale, map.required, form)
+    and is_label_of(label, band, map.scale, map.required, form)
     and count == decimal_with_commas(size)
     and size > 0
 }
@@ -150,7 +151,7 @@ pub fn rounding_section(map: Atlas) -> Text? {
 }
 
 // A wrong column, a totals row or a code for no data would show up here.
-fn summary_section(map: Atlas, columns: Columns) -> Text {
+fn columns_and_extremes_section(map: Atlas, columns: Columns) -> Text {
   (lowest, highest) = map.extreme_regions()
   "Columns: names from \"{as_cell(columns.name)}\", values from \"{as_cell(columns.value)}\"\n"
     + "Lowest figure: {figure_and_name(map, lowest)}\n"

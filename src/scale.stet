@@ -200,13 +200,16 @@ pub fn Scale.figure_below(self, boundary: Int) -> Int {
 
 pub fn Scale.number(self, units: Int) -> Number { Number.of_units(units, @unit) }
 
+// How many decimal places a figure is printed with.
+pub fn Scale.figure_places(self) -> Int { max(-@step, 0) }
+
 pub fn Scale.figure_text(self, figure: Int) -> Text {
   claim spells(result, @amount(figure))
 
-  @text(figure, -@step)
+  @text(figure, @figure_places())
 }
 
-pub fn Scale.text(self, units: Int, min_places: Int = 0) -> Text {
+pub fn Scale.text(self, units: Int, min_places: Int) -> Text {
   claim spells(result, @amount(units))
 
   number = @number(units)

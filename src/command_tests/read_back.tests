@@ -224,7 +224,7 @@ fn Request.rounding_rows(self) -> Rows {
   rows
 }
 
-fn Request.summary_lines(self) -> List<Text> {
+fn Request.columns_and_extremes(self) -> List<Text> {
   figures = @figures().sorted()
   var lines: List<Text> = [`Columns: names from "region", values from "value"`]
   for (end, figure) in [("Lowest", figures[0]), ("Highest", figures[figures.size - 1])] {
@@ -300,7 +300,7 @@ fn check_outputs(request: Request) {
     expect cells(sections[offered]) == contested
   }
 
-  expect sections[sections.size - 1] == request.summary_lines().join("\n") + "\n"
+  expect sections[sections.size - 1] == request.columns_and_extremes().join("\n") + "\n"
   rounded_across: List<Rows> = [request.rounding_rows()]
   listed = sections[offered + 1..sections.size - 1]
   expect listed.map(section => cells(section)) == rounded_across.filter(rows => rows.size > 1)
