@@ -1,13 +1,13 @@
 // Joins the regions to their figures and to the legends on offer.
 import ./amounts { equals_chain }
+import ./culprit { find_culprit }
 import ./groupings { Obstacle, is_impossible }
-import ./labels { half_open_label }
 import ./legend { BandCount, Brief }
 import ./limit { TypedLimits }
 import ./offer { Offer }
 import ./reading { as_read, spells }
 import ./regions { Region }
-import ./scale { Precision, Scale }
+import ./scale { Precision, Scale, TooManyDigits }
 import ./typed { TypedNumber, as_typed }
 
 pub type Atlas {
@@ -61,8 +61,8 @@ pub proof fn keeps_typed_limits(map: Atlas, choice: Int, at: Int) {
   prove 0 < brief.count_in(band) <= brief.figures.size
 }
 
-// No legend can keep the rules.
-pub data Impossible { reason: Text }
+// No legend can keep the rules. A band in `obstacle` is counted in the units of `scale`.
+pub data Impossible { obstacle: Obstacle, scale: Scale, required: List<TypedNumber> }
 
 pub fn Atlas.new(
   regions: [Region],
@@ -94,30 +94,23 @@ pub fn Atlas.new(
 
   boundaries = required.map(typed => typed.number)
   scale = Scale(precision, boundaries)
-  figures = scale.figures(regions.map(region => region.value))
+  (figures, required_units) = (
+    scale.figures(regions.map(region => region.value)),
+    scale.exactly(boundaries),
+  ) catch TooManyDigits(long) {
+    fail find_culprit(long, precision, required)
+  }
+
   offer = Offer(Brief {
     figures,
     band_count,
-    required: scale.exactly(boundaries),
+    required: required_units,
     limits: limits.counts(figures.count(figure => figure is not none)),
   }) catch Obstacle(obstacle) {
-    fail Impossible { reason: explain(obstacle, scale, required) }
+    fail Impossible { obstacle, scale, required }
   }
 
   Atlas { regions, required, limits, scale, offer }
-}
-
-fn explain(obstacle: Obstacle, scale: Scale, required: [TypedNumber]) -> Text {
-  match obstacle {
-    :no_figures => "no region has a value"
-    :too_many_required(needed) => "the required boundaries need at least {needed} bands"
-    :nothing_in(band) => "no printed figure is in \"{half_open_label(band, scale, required, 0)}\", so a required boundary leaves a band empty"
-    :too_few_figures(distinct) => "the printed figures can fill only {distinct.with_noun("band")}, since equal ones share a band"
-    :minimum_too_high(largest) =>
-      "the minimum number of regions in a band can't be kept. Try --min-regions {largest}"
-    :maximum_too_low(smallest) =>
-      "the maximum number of regions in a band can't be kept. Try --max-regions {smallest}"
-  }
 }
 
 // Returns the region's printed figure, which is empty if its value is missing.

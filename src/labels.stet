@@ -6,7 +6,7 @@ import ./legend { Band, Legend, admits }
 import ./numbers { same_amount_same_number }
 import ./reading { Bounds, as_read, belongs_under, bounds_in, spells }
 import ./scale { Scale, no_step_between }
-import ./typed { TypedNumber, as_typed, has_typed_places }
+import ./typed { TypedNumber, as_printed, has_typed_places }
 
 // How a band between two boundaries is labeled.
 pub type LabelForm =
@@ -86,15 +86,10 @@ fn boundary_text(boundary: Int, scale: Scale, required: [TypedNumber], min_place
   claim not result.has(' ') and is_bound(as_read(result), boundary, scale, required)
 
   number = scale.number(boundary)
-  text = as_typed(required, number).map(typed => typed.text()) else scale.text(boundary, min_places)
+  text = as_printed(required, number, min_places).text()
   prove is_bound(as_read(text), boundary, scale, required) by {
     if as_read(text) is some(seen) {
-      // The text was printed from one of these two equal amounts, so it reads as both.
-      if seen.equals(number.amount()) {
-        equals_chain(seen, number.amount(), scale.amount(boundary))
-      } else {
-        equals_chain(seen, scale.amount(boundary), number.amount())
-      }
+      equals_chain(seen, number.amount(), scale.amount(boundary))
 
       // A required boundary with this value is this very Number, so as_typed didn't miss it.
       prove every typed in required {

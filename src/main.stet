@@ -5,12 +5,13 @@ import system
 import tasks
 import ./atlas { Atlas }
 import ./columns { Layout }
-import ./file_problem { Problem }
+import ./culprit { Culprit }
 import ./labels { LabelForm }
 import ./legend { BandCount }
 import ./limit { Limit, TypedLimits }
 import ./map_table
 import ./offer
+import ./refusal { Refusal }
 import ./regions
 import ./report
 import ./scale { Precision }
@@ -49,29 +50,19 @@ fn Options.label_form(self) -> LabelForm {
   if @closed_labels { :closed } else { :half_open }
 }
 
-table Trouble | exit_code: u8 {
-  impossible  | 1
-  bad_input   | 2
-  internal    | 3
-}
-
-data Failure { trouble: Trouble, message: Text }
-
-fn failure(trouble: Trouble, message: Str) -> Failure { Failure { trouble, message } }
-
 fn read_regions(options: Options) -> regions.Dataset {
   bytes = io.reader_or_stdin(options.file.path()).read_all() catch e {
-    fail failure(:bad_input, "{e}")
+    fail Refusal.unreadable_file(e)
   }
 
-  text = bytes.utf8() else fail failure(:bad_input, "{Problem.not_utf8}")
+  text = bytes.utf8() else fail Refusal.bad_file(:not_utf8)
   layout = Layout {
     name_column: options.name,
     value_column: options.value,
     missing_marks: options.missing,
   }
 
-  regions.read(text, layout) catch e { fail failure(:bad_input, "{e}") }
+  regions.read(text, layout) catch e { fail Refusal.bad_file(e) }
 }
 
 fn run(options: Options) {
@@ -102,18 +93,17 @@ fn run(options: Options) {
   claim if not Atlas.new returned _ { io.printed() == "" }
 
   // Exit code 1 means that no legend exists, and never that Python went wrong.
-  claim if fails Failure { trouble: :impossible, .. } { Atlas.new failed atlas.Impossible(_) }
+  claim if fails Refusal(why) and why.exit_code() == 1 { Atlas.new failed atlas.Impossible(_) }
 
   dataset = read_regions(options)
   limits = TypedLimits { minimum: options.min_regions, maximum: options.max_regions }
   map = Atlas(dataset.regions, options.precision, options.bands, options.required, limits) catch e {
     fail match e {
-      atlas.Impossible(why) => failure(:impossible, "no legend is possible: {why.reason}")
-      scale.TooManyDigits(long) =>
-        failure(:bad_input, long.explain(options.precision, options.required))
-      scale.WrongRounding(_) => failure(:internal, "the rounding was wrong, so nothing is offered")
-      offer.WrongAnswer(_) => failure(:internal, "the search broke a rule, so nothing is offered")
-      NoAnswer(_) => failure(:internal, "Python didn't answer")
+      atlas.Impossible(why) => Refusal.impossible(why)
+      Culprit(culprit) => Refusal.too_many_digits(culprit)
+      scale.WrongRounding(_) => Refusal.wrong_rounding
+      offer.WrongAnswer(_) => Refusal.wrong_search
+      NoAnswer(_) => Refusal.no_answer
     }
   }
 
@@ -124,9 +114,7 @@ fn run(options: Options) {
     report.comparison(map, dataset.columns, form)
   }
 
-  io.with_stdout(print => print(output)) catch e {
-    fail failure(:internal, "the output is incomplete: {e}")
-  }
+  io.with_stdout(print => print(output)) catch e { fail Refusal.lost_output(e) }
 
   // This comes last, so that a long CSV doesn't scroll it out of sight.
   if options.csv and report.rounding_section(map) is some(section) {
@@ -140,11 +128,11 @@ fn main() -> u8 {
   // If Python raises an exception or its process dies, the call to it panics.
   tasks.isolated(() => run(options)) catch e {
     why = match e {
-      Failure(known) => known
-      tasks.StopReport(_) => failure(:internal, "the run broke down, so nothing is offered")
+      Refusal(known) => known
+      tasks.StopReport(_) => Refusal.crashed
     }
 
-    return io.report(why.trouble.exit_code, "legends: {system.unquoted_line(why.message)}")
+    return io.report(why.exit_code(), "legends: {system.unquoted_line(why.message())}")
   }
 
   0

@@ -3,7 +3,6 @@
 import ./amounts { Amount, equals_chain, magnitude, same_in_units }
 import ./numbers { Number, add_zeros }
 import ./reading { as_read, spells }
-import ./typed { TypedNumber, as_typed }
 
 // The step that figures are rounded to, such as 0.1, 1 or 100.
 pub type Precision = Number
@@ -53,7 +52,7 @@ spec fn Scale.can_count(self, numbers: [Number]) -> Bool {
   every number in numbers { number.is_zero() or @unit <= number.exponent }
 }
 
-const too_many_units = 10.pow(18)
+pub const too_many_units = 10.pow(18)
 
 pub port Rounding {
   // Rounds each number to a multiple of 10^`step`, with halves going away from zero, and counts
@@ -66,30 +65,6 @@ pub data WrongRounding {}
 
 // The number is too long when it's rounded to 10^`step` and counted in units of 10^`unit`.
 pub data TooManyDigits { number: Number, step: Int, unit: Int }
-
-// Blames the finest required boundary if the number would fit without their decimal places.
-pub fn TooManyDigits.explain(self, precision: Precision, required: [TypedNumber]) -> Text {
-  without_places = Scale(precision, required.map(typed => typed.number.whole_part()))
-  if not @would_fit(without_places.unit) {
-    unit = Number.of_units(1, @unit)
-    return "{quoted(@number, required)} has more than 18 digits when it's counted in steps of {unit}"
-  }
-
-  finest = required.first_where(typed => typed.number.exponent == @unit)
-    else panic("only a required boundary makes the unit smaller")
-  boundary = quoted(finest.number, required)
-  "the required boundary {boundary} takes a figure or boundary past 18 digits. Give it with fewer places"
-}
-
-fn TooManyDigits.would_fit(self, unit: Int) -> Bool {
-  limit = Number.of_units(too_many_units, unit)
-  if @number.exponent >= @step { return @number.is_nearer_zero(limit) }
-  @number.steps(@step) is some(steps) and Number.of_units(steps, @step).is_nearer_zero(limit)
-}
-
-fn quoted(number: Number, required: [TypedNumber]) -> Text {
-  as_typed(required, number).map(typed => typed.text()) else number.text()
-}
 
 pub fn Scale.new(precision: Precision, required: [Number]) -> Scale {
   claim result.step == precision.exponent and result.can_count(required)
@@ -206,16 +181,10 @@ pub fn Scale.figure_places(self) -> Int { max(-@step, 0) }
 pub fn Scale.figure_text(self, figure: Int) -> Text {
   claim spells(result, @amount(figure))
 
-  @text(figure, @figure_places())
-}
-
-pub fn Scale.text(self, units: Int, min_places: Int) -> Text {
-  claim spells(result, @amount(units))
-
-  number = @number(units)
-  text = number.with_places(min_places)
-  prove spells(text, @amount(units)) by {
-    if as_read(text) is some(seen) { equals_chain(seen, number.amount(), @amount(units)) }
+  number = @number(figure)
+  text = number.with_places(@figure_places())
+  prove spells(text, @amount(figure)) by {
+    if as_read(text) is some(seen) { equals_chain(seen, number.amount(), @amount(figure)) }
   }
 
   text

@@ -22,6 +22,12 @@ pub fn as_typed(required: [TypedNumber], number: Number) -> TypedNumber? {
   required.filter(typed => typed.number == number).max_by(typed => typed.places)
 }
 
+// Gives the number its typed places if it's one of `required`, and otherwise at least `min_places`.
+pub fn as_printed(required: [TypedNumber], number: Number, min_places: Int) -> TypedNumber {
+  as_typed(required, number)
+    else TypedNumber { number, places: max(max(min_places, -number.exponent), 0) }
+}
+
 pub TypedNumber is Equal
 
 pub TypedNumber is Shown {
