@@ -3,7 +3,7 @@ import ./amounts { equals_chain }
 import ./culprit { find_culprit }
 import ./groupings { Obstacle, is_impossible }
 import ./legend { BandCount, Brief }
-import ./limit { TypedLimits }
+import ./limit { Limits }
 import ./offer { Offer }
 import ./reading { as_read, spells }
 import ./regions { Region }
@@ -13,7 +13,7 @@ import ./typed { TypedNumber, as_typed }
 pub type Atlas {
   pub readonly regions: List<Region>,
   pub readonly required: List<TypedNumber>,  // as the editor gave them
-  pub readonly limits: TypedLimits,
+  pub readonly limits: Limits,
   pub readonly scale: Scale,
   pub readonly offer: Offer,
 }
@@ -40,7 +40,7 @@ pub type Atlas {
   }
 
   // The limits are the editor's, and a share is of the regions that have a value.
-  claim @limits.are_counted_by(@offer.brief.limits, @offer.brief.known_count())
+  claim @limits.are_counted_by(@offer.brief.size_range, @offer.brief.known_count())
 
 // Whichever legend she chooses, no band is outside her limits as she typed them, with no rounding.
 pub proof fn keeps_typed_limits(map: Atlas, choice: Int, at: Int) {
@@ -57,7 +57,7 @@ pub proof fn keeps_typed_limits(map: Atlas, choice: Int, at: Int) {
   }
 
   prove band == legend.band_at(map.offer.choices[choice].legend.boundaries, at)
-  prove brief.is_within(brief.limits, band)
+  prove brief.is_within(brief.size_range, band)
   prove 0 < brief.count_in(band) <= brief.figures.size
 }
 
@@ -69,7 +69,7 @@ pub fn Atlas.new(
   precision: Precision,
   band_count: BandCount,
   required: [TypedNumber],
-  limits: TypedLimits,
+  limits: Limits,
 ) -> Atlas {
   claim if succeeds {
     result.regions == regions
@@ -88,7 +88,7 @@ pub fn Atlas.new(
         and Scale(precision, asked)
           .are_figures_of(brief.figures, regions.map(region => region.value))
         and Scale(precision, asked).are_exactly(brief.required, asked)
-        and limits.are_counted_by(brief.limits, brief.known_count())
+        and limits.are_counted_by(brief.size_range, brief.known_count())
     }
   }
 
@@ -105,7 +105,7 @@ pub fn Atlas.new(
     figures,
     band_count,
     required: required_units,
-    limits: limits.counts(figures.count(figure => figure is not none)),
+    size_range: limits.as_size_range(figures.count(figure => figure is not none)),
   }) catch Obstacle(obstacle) {
     fail Impossible { obstacle, scale, required }
   }

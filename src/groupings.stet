@@ -2,7 +2,7 @@
 part proofs/groupings
 
 import ./legend {
-  Band, Brief, Legend, Limits, admits, band_at, bands_between, is_between, keeps_basic_rules,
+  Band, Brief, Legend, SizeRange, admits, band_at, bands_between, is_between, keeps_basic_rules,
   keeps_rules, keeps_rules_with,
 }
 import ./paths { Starts, are_ranges, count_paths, is_path, none_is_missed, ways_to }
@@ -20,21 +20,21 @@ pub spec fn is_impossible(brief: Brief) -> Bool {
   every boundaries: List<Int> { not keeps_rules(brief, boundaries) }
 }
 
-// No legend would keep the rules if the brief had these limits in place of its own.
-pub spec fn is_impossible_with(brief: Brief, limits: Limits) -> Bool {
-  every boundaries: List<Int> { not keeps_rules_with(brief, limits, boundaries) }
+// No legend would keep the rules if the brief had this size range in place of its own.
+pub spec fn is_impossible_with(brief: Brief, sizes: SizeRange) -> Bool {
+  every boundaries: List<Int> { not keeps_rules_with(brief, sizes, boundaries) }
 }
 
 pub spec fn rules_out_minimums_above(brief: Brief, largest: Int) -> Bool {
-  every limits: Limits {
-    if limits.min_regions > largest { is_impossible_with(brief, limits) }
+  every sizes: SizeRange {
+    if sizes.min_regions > largest { is_impossible_with(brief, sizes) }
   }
 }
 
 pub spec fn rules_out_maximums_below(brief: Brief, smallest: Int) -> Bool {
-  every limits: Limits {
-    if limits.min_regions == brief.limits.min_regions and limits.max_regions < smallest {
-      is_impossible_with(brief, limits)
+  every sizes: SizeRange {
+    if sizes.min_regions == brief.size_range.min_regions and sizes.max_regions < smallest {
+      is_impossible_with(brief, sizes)
     }
   }
 }
@@ -88,16 +88,15 @@ fn distinct(numbers: [Int]) -> List<Int> {
 }
 
 // Returns the cuts at which a band may start, if it ends at the cut `end`.
-fn Outline.starts_for(self, limits: Limits, end: Int) -> Starts {
+fn Outline.starts_for(self, sizes: SizeRange, end: Int) -> Starts {
   require 0 <= end <= @figures.size
-  claim covers_starts(self, limits, end, result)
+  claim covers_starts(self, sizes, end, result)
 
   if end == 0 { return Starts { first: 0, stop: 0 } }
 
   // A band of one figure may pass the maximum.
-  small_enough =
-    @below[..end - 1].partition_point(count => @below[end] - count > limits.max_regions)
-  stop = @below[..end].partition_point(count => @below[end] - count >= limits.min_regions)
+  small_enough = @below[..end - 1].partition_point(count => @below[end] - count > sizes.max_regions)
+  stop = @below[..end].partition_point(count => @below[end] - count >= sizes.min_regions)
   Starts { first: min(max(small_enough, @wall_before(end)), stop), stop }
 }
 
@@ -116,14 +115,14 @@ fn Outline.wall_before(self, end: Int) -> Int {
   }
 }
 
-// Counts the groupings that keep these limits, up to three. It's exact if the brief can be met
+// Counts the groupings that keep this size range, up to three. It's exact if the brief can be met
 // without limits, and is never too low.
-fn Outline.count_groupings(self, limits: Limits) -> Int {
-  claim if result <= 0 { is_impossible_with(@brief, limits) }
-  claim is_never_too_low(self, limits, result)
+fn Outline.count_groupings(self, sizes: SizeRange) -> Int {
+  claim if result <= 0 { is_impossible_with(@brief, sizes) }
+  claim is_never_too_low(self, sizes, result)
 
-  starts = List.filled_by(@below.size, end => @starts_for(limits, end))
-  proof paths_count_groupings(self, limits, starts)
+  starts = List.filled_by(@below.size, end => @starts_for(sizes, end))
+  proof paths_count_groupings(self, sizes, starts)
   count_paths(starts, @brief.band_count)
 }
 
@@ -164,30 +163,33 @@ pub fn find_obstacle(brief: Brief) -> Obstacle? {
   if required.size >= brief.band_count { return :too_many_required(required.size + 1) }
   if figures.size < brief.band_count { return :too_few_figures(figures.size) }
 
-  limits = brief.limits
-  if limits == (Limits {}) or outline.can_keep(limits) { return none }
-  if not outline.can_keep(Limits { min_regions: limits.min_regions }) {
+  sizes = brief.size_range
+  if sizes.allows_any_size() or outline.can_keep(sizes) { return none }
+  if not outline.can_keep(SizeRange { min_regions: sizes.min_regions }) {
     return :minimum_too_high(outline.largest_minimum())
   }
 
   :maximum_too_low(outline.smallest_maximum())
 }
 
-fn Outline.can_keep(self, limits: Limits) -> Bool {
-  claim result or is_impossible_with(@brief, limits)
+fn Outline.can_keep(self, sizes: SizeRange) -> Bool {
+  claim result or is_impossible_with(@brief, sizes)
 
-  @count_groupings(limits) > 0
+  @count_groupings(sizes) > 0
 }
 
 // The brief's own minimum can't be kept, and a minimum of 1 can.
 fn Outline.largest_minimum(self) -> Int {
-  proved require is_impossible_with(@brief, Limits { min_regions: @brief.limits.min_regions })
+  proved require is_impossible_with(@brief, SizeRange {
+    min_regions: @brief.size_range.min_regions,
+  })
+
   claim rules_out_minimums_above(@brief, result)
 
-  var kept = 1, broken = @brief.limits.min_regions
+  var kept = 1, broken = @brief.size_range.min_regions
   while broken - kept > 1 {
     middle = kept + (broken - kept) / 2
-    if @can_keep(Limits { min_regions: middle }) { kept = middle } else { broken = middle }
+    if @can_keep(SizeRange { min_regions: middle }) { kept = middle } else { broken = middle }
   }
 
   kept
@@ -195,13 +197,13 @@ fn Outline.largest_minimum(self) -> Int {
 
 // The brief's own maximum can't be kept, and a maximum of all the regions can.
 fn Outline.smallest_maximum(self) -> Int {
-  proved require is_impossible_with(@brief, @brief.limits)
+  proved require is_impossible_with(@brief, @brief.size_range)
   claim rules_out_maximums_below(@brief, result)
 
-  var broken = @brief.limits.max_regions, kept = @below[@figures.size]
+  var broken = @brief.size_range.max_regions, kept = @below[@figures.size]
   while kept - broken > 1 {
     middle = broken + (kept - broken) / 2
-    if @can_keep(Limits { ..@brief.limits, max_regions: middle }) {
+    if @can_keep(SizeRange { ..@brief.size_range, max_regions: middle }) {
       kept = middle
     } else {
       broken = middle
@@ -219,7 +221,7 @@ pub fn find_crowds(brief: Brief) -> List<Crowd> {
     .sorted()
     .chunks_by(figure => figure)
     .map(run => Crowd { figure: run[0], regions: run.size })
-    .filter(crowd => crowd.regions > brief.limits.max_regions)
+    .filter(crowd => crowd.regions > brief.size_range.max_regions)
 }
 
 pub const legends_wanted = 3
@@ -253,7 +255,7 @@ pub fn is_full_choice(brief: Brief, legends: [Legend]) -> Bool {
   if legends.size is not 1 | 2 { return false }
 
   outline = Outline(brief)
-  if legends.size != outline.count_groupings(brief.limits) { return false }
+  if legends.size != outline.count_groupings(brief.size_range) { return false }
   prove every other: Legend {
     if other.brief == brief {
       legends[0].band_of == other.band_of or legends[legends.size - 1].band_of == other.band_of

@@ -52,14 +52,15 @@ test "any limits get the right count of groupings, or the right reason and advic
   all_limits = List.filled_by(unlimited.figures.size, at => at + 1) + [Int.max_value()]
   for least in all_limits {
     for most in all_limits {
-      brief = Brief { ..unlimited, limits: Limits { min_regions: least, max_regions: most } }
+      brief = Brief { ..unlimited, size_range: SizeRange { min_regions: least, max_regions: most } }
       obstacle = find_obstacle(brief)
       if groupings.is_empty() {
         expect obstacle is not none and obstacle == find_obstacle(unlimited)
         continue
       }
 
-      expect Outline(brief).count_groupings(brief.limits) == min(ways(groupings, least, most), 3)
+      expect Outline(brief).count_groupings(brief.size_range)
+        == min(ways(groupings, least, most), 3)
       if ways(groupings, least, most) > 0 {
         expect obstacle is none
       } else if ways(groupings, least, Int.max_value()) == 0 {

@@ -6,14 +6,18 @@
 pub type BandCount = Int where it >= 1
 
 // How many regions a band may have. The defaults rule nothing out.
-pub data Limits { min_regions: Int = 1, max_regions: Int = Int.max_value() }
+pub data SizeRange { min_regions: Int = 1, max_regions: Int = Int.max_value() }
+
+// Says whether checks of size can be skipped. They can be with --min-regions 1, although that
+// counts as a limit for Limits.is_any_given.
+pub fn SizeRange.allows_any_size(self) -> Bool { self == (SizeRange {}) }
 
 // What the editor asks for. `figures` has each region's printed figure, or none if it's missing.
 pub data Brief {
   figures: List<Int?>,
   band_count: BandCount,
   required: List<Int>,
-  limits: Limits = Limits {},
+  size_range: SizeRange = SizeRange {},
 }
 
 pub fn Brief.known_figures(self) -> List<Int> { @figures.filter_map(figure => figure) }
@@ -67,14 +71,14 @@ pub type Legend {
 
   // No color has fewer regions than the minimum.
   claim every at in 0..@bands.size {
-    @band_of.count(band => band == at) >= @brief.limits.min_regions
+    @band_of.count(band => band == at) >= @brief.size_range.min_regions
   }
 
   // Regions with different figures never share a color that has more than the maximum.
   claim every a, a_band in @band_of {
     every b, b_band in @band_of {
       if a_band == b_band and @brief.figures[a] != @brief.figures[b] {
-        @band_of.count(band => band == a_band) <= @brief.limits.max_regions
+        @band_of.count(band => band == a_band) <= @brief.size_range.max_regions
       }
     }
   }
@@ -136,27 +140,27 @@ pub spec fn Brief.has_one_figure_in(self, band: Band) -> Bool {
   }
 }
 
-pub spec fn Brief.is_within(self, limits: Limits, band: Band) -> Bool {
-  @count_in(band) >= limits.min_regions
-    and (@count_in(band) <= limits.max_regions or @has_one_figure_in(band))
+pub spec fn Brief.is_within(self, sizes: SizeRange, band: Band) -> Bool {
+  @count_in(band) >= sizes.min_regions
+    and (@count_in(band) <= sizes.max_regions or @has_one_figure_in(band))
 }
 
-// The boundaries would keep the rules if the brief had these limits in place of its own.
-pub spec fn keeps_rules_with(brief: Brief, limits: Limits, boundaries: [Int]) -> Bool {
+// The boundaries would keep the rules if the brief had this size range in place of its own.
+pub spec fn keeps_rules_with(brief: Brief, sizes: SizeRange, boundaries: [Int]) -> Bool {
   keeps_basic_rules(brief, boundaries)
-    and every band in 0..boundaries.size + 1 { brief.is_within(limits, band_at(boundaries, band)) }
+    and every band in 0..boundaries.size + 1 { brief.is_within(sizes, band_at(boundaries, band)) }
 }
 
 pub spec fn keeps_rules(brief: Brief, boundaries: [Int]) -> Bool {
-  keeps_rules_with(brief, brief.limits, boundaries)
+  keeps_rules_with(brief, brief.size_range, boundaries)
 }
 
 fn Brief.allows(self, band: Band) -> Bool {
-  claim result == @is_within(@limits, band)
+  claim result == @is_within(@size_range, band)
 
   inside = @figures.filter(figure => figure is some(known) and band.holds(known))
-  inside.size >= @limits.min_regions
-    and (inside.size <= @limits.max_regions or inside.all(figure => figure == inside[0]))
+  inside.size >= @size_range.min_regions
+    and (inside.size <= @size_range.max_regions or inside.all(figure => figure == inside[0]))
 }
 
 // Returns none if these boundaries would break a rule.
@@ -190,18 +194,21 @@ pub fn Legend.checked(brief: Brief, boundaries: [Int]) -> Legend? {
 
   prove keeps_basic_rules(brief, boundaries)
 
-  // This takes a pass over the regions for each band, so it's left out if there are no limits.
+  // This takes a pass over the regions for each band, so it's left out if any size will do.
   bands = bands_between(boundaries)
-  if brief.limits != (Limits {}) and not bands.all(band => brief.allows(band)) { return none }
+  if not brief.size_range.allows_any_size() and not bands.all(band => brief.allows(band)) {
+    return none
+  }
 
   prove every at, own in bands {
-    band_of.count(band => band == at) == brief.count_in(own) and brief.is_within(brief.limits, own)
+    band_of.count(band => band == at) == brief.count_in(own)
+      and brief.is_within(brief.size_range, own)
   }
 
   prove every a, a_band in band_of {
     every b, b_band in band_of {
       if a_band == b_band and brief.figures[a] != brief.figures[b] {
-        band_of.count(band => band == a_band) <= brief.limits.max_regions
+        band_of.count(band => band == a_band) <= brief.size_range.max_regions
       }
     }
   } by {
@@ -209,7 +216,7 @@ pub fn Legend.checked(brief: Brief, boundaries: [Int]) -> Legend? {
       prove brief.figures[a] is some(known) and admits(bands[at], known)
       prove brief.figures[b] is some(known) and admits(bands[at], known)
       prove not brief.has_one_figure_in(bands[at])
-      prove band_of.count(band => band == at) <= brief.limits.max_regions
+      prove band_of.count(band => band == at) <= brief.size_range.max_regions
     }
   }
 

@@ -34,21 +34,21 @@ test "one band needs no boundary, but does need a figure" {
   expect Legend.checked(Brief { figures: [none], band_count: 1, required: [] }, []) is none
 }
 
-fn passes(boundaries: [Int], limits: Limits) -> Bool {
+fn passes(boundaries: [Int], sizes: SizeRange) -> Bool {
   figures: List<Int?> = [0, 7, none, 0, none, 5, none, 0, none, 9, none]
-  brief = Brief { figures, band_count: boundaries.size + 1, required: [], limits }
+  brief = Brief { figures, band_count: boundaries.size + 1, required: [], size_range: sizes }
   Legend.checked(brief, boundaries) is not none
 }
 
 test "a band may be exactly at a limit, and missing values have none" {
-  expect passes([6], Limits { min_regions: 2, max_regions: 4 })
-  expect not passes([6], Limits { min_regions: 3 })
-  expect not passes([6], Limits { max_regions: 3 })
-  expect passes([], Limits { min_regions: 6, max_regions: 6 })
+  expect passes([6], SizeRange { min_regions: 2, max_regions: 4 })
+  expect not passes([6], SizeRange { min_regions: 3 })
+  expect not passes([6], SizeRange { max_regions: 3 })
+  expect passes([], SizeRange { min_regions: 6, max_regions: 6 })
 }
 
 test "a band of equal figures may pass the maximum, but still has to reach the minimum" {
-  expect passes([1, 6], Limits { max_regions: 2 })
-  expect not passes([1], Limits { max_regions: 2 })
-  expect not passes([1, 6], Limits { min_regions: 2 })
+  expect passes([1, 6], SizeRange { max_regions: 2 })
+  expect not passes([1], SizeRange { max_regions: 2 })
+  expect not passes([1, 6], SizeRange { min_regions: 2 })
 }

@@ -4,7 +4,7 @@ part proofs/limit
 
 import big { Integer, Nat }
 import ./amounts { Amount }
-import ./legend { Limits }
+import ./legend { SizeRange }
 import ./numbers { Number }
 import ./reading { as_read }
 
@@ -105,29 +105,31 @@ pub Limit is FromText {
   }
 }
 
-// The limits as the editor gave them.
-pub data TypedLimits { minimum: Limit?, maximum: Limit? }
+// The limits as the editor gave them. A legend is held to the SizeRange that they work out to.
+pub data Limits { minimum: Limit?, maximum: Limit? }
 
-pub fn TypedLimits.has_any(self) -> Bool { @minimum is not none or @maximum is not none }
+// This is true even of a limit that rules nothing out, such as --min-regions 1, since the
+// comparison mentions any that was given. SizeRange.allows_any_size differs there on purpose.
+pub fn Limits.is_any_given(self) -> Bool { @minimum is not none or @maximum is not none }
 
-// The counts rule out just the sizes of band that these limits do. A maximum always allows one.
-pub spec fn TypedLimits.are_counted_by(self, counts: Limits, known: Int) -> Bool {
+// The range rules out just the sizes of band that these limits do. A maximum always allows one.
+pub spec fn Limits.are_counted_by(self, sizes: SizeRange, known: Int) -> Bool {
   every size: Size {
     if size > 0 {
-      (size < counts.min_regions) == (@minimum is some(least) and least.is_more_than(size, known))
-        and (size > counts.max_regions)
+      (size < sizes.min_regions) == (@minimum is some(least) and least.is_more_than(size, known))
+        and (size > sizes.max_regions)
           == (size > 1 and @maximum is some(most) and most.is_less_than(size, known))
     }
   }
 }
 
-pub fn TypedLimits.counts(self, known: Size) -> Limits {
+pub fn Limits.as_size_range(self, known: Size) -> SizeRange {
   claim @are_counted_by(result, known)
 
-  var counts = Limits {}
-  if @minimum is some(limit) { counts.min_regions = as_int(limit.as_minimum(known)) }
-  if @maximum is some(limit) { counts.max_regions = as_int(limit.as_maximum(known)) }
-  counts
+  var sizes = SizeRange {}
+  if @minimum is some(limit) { sizes.min_regions = as_int(limit.as_minimum(known)) }
+  if @maximum is some(limit) { sizes.max_regions = as_int(limit.as_maximum(known)) }
+  sizes
 }
 
 // No band has as many regions as the largest Int, so a larger limit has the same effect as that.

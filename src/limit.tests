@@ -1,7 +1,7 @@
 // Returns the limit's count as a minimum, and as a maximum.
 fn counts_of(text: Str, known: Size) -> (Int, Int) {
   limit = Limit.read(text) else panic("it's a limit")
-  counts = TypedLimits { minimum: limit, maximum: limit }.counts(known)
+  counts = Limits { minimum: limit, maximum: limit }.as_size_range(known)
   (counts.min_regions, counts.max_regions)
 }
 

@@ -8,7 +8,7 @@ import ./columns { Layout }
 import ./culprit { Culprit }
 import ./labels { LabelForm }
 import ./legend { BandCount }
-import ./limit { Limit, TypedLimits }
+import ./limit { Limit, Limits }
 import ./map_table
 import ./offer
 import ./refusal { Refusal }
@@ -96,7 +96,7 @@ fn run(options: Options) {
   claim if fails Refusal(why) and why.exit_code() == 1 { Atlas.new failed atlas.Impossible(_) }
 
   dataset = read_regions(options)
-  limits = TypedLimits { minimum: options.min_regions, maximum: options.max_regions }
+  limits = Limits { minimum: options.min_regions, maximum: options.max_regions }
   map = Atlas(dataset.regions, options.precision, options.bands, options.required, limits) catch e {
     fail match e {
       atlas.Impossible(why) => Refusal.impossible(why)

@@ -45,8 +45,8 @@ pub fn Offer.new(brief: Brief) -> Offer {
     brief.known_figures(),
     brief.band_count,
     brief.required,
-    brief.limits.min_regions,
-    brief.limits.max_regions,
+    brief.size_range.min_regions,
+    brief.size_range.max_regions,
   ) else fail NoAnswer {}
 
   var choices = List<Choice>()

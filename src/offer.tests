@@ -1,4 +1,4 @@
-import ./legend { Band, Limits }
+import ./legend { Band, SizeRange }
 import ./search { Proposal }
 
 fn brief(band_count: Int, required: List<Int> = []) -> Brief {
@@ -65,8 +65,8 @@ fn answer_wrongly(asked: Brief, spoil: fn(edit List<Proposal>)) {
     asked.known_figures(),
     asked.band_count,
     asked.required,
-    asked.limits.min_regions,
-    asked.limits.max_regions,
+    asked.size_range.min_regions,
+    asked.size_range.max_regions,
   ) else panic("Python answers")
   var proposals = found
   spoil(edit proposals)
@@ -81,24 +81,24 @@ test "Python can't leave out a legend, whether two, three or four exist" {
   expect Offer(asked) fails WrongAnswer {}
 }
 
-fn six_figures(limits: Limits) -> Brief {
-  Brief { figures: [1, 2, 3, 4, 5, 60], band_count: 2, required: [], limits }
+fn six_figures(sizes: SizeRange) -> Brief {
+  Brief { figures: [1, 2, 3, 4, 5, 60], band_count: 2, required: [], size_range: sizes }
 }
 
 test "limits can leave fewer than three legends" {
-  expect Offer(six_figures(Limits { min_regions: 3 })).choices.size == 1
-  expect Offer(six_figures(Limits { max_regions: 3 })).choices.size == 1
-  expect Offer(six_figures(Limits { max_regions: 4 })).choices.size == 3
+  expect Offer(six_figures(SizeRange { min_regions: 3 })).choices.size == 1
+  expect Offer(six_figures(SizeRange { max_regions: 3 })).choices.size == 1
+  expect Offer(six_figures(SizeRange { max_regions: 4 })).choices.size == 3
 }
 
 test "Python can't ignore the limits" {
-  answer_wrongly(six_figures(Limits {}), (edit _found) => {})
-  limits = each(Limits { min_regions: 2 }, Limits { max_regions: 4 })
-  expect Offer(six_figures(limits)) fails WrongAnswer {}
+  answer_wrongly(six_figures(SizeRange {}), (edit _found) => {})
+  sizes = each(SizeRange { min_regions: 2 }, SizeRange { max_regions: 4 })
+  expect Offer(six_figures(sizes)) fails WrongAnswer {}
 }
 
 test "Python can't leave out a legend that keeps the limits" {
-  asked = six_figures(Limits { max_regions: 4 })
+  asked = six_figures(SizeRange { max_regions: 4 })
   kept = each(0, 1, 2)
   answer_wrongly(asked, (edit found) => found.truncate(kept))
   expect Offer(asked) fails WrongAnswer {}

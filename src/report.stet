@@ -9,7 +9,7 @@ import ./offer { Choice }
 
 pub fn comparison(map: Atlas, columns: Columns, form: LabelForm) -> Text {
   var sections = List<Text>()
-  if map.limits.has_any() { sections.push(limits_section(map)) }
+  if map.limits.is_any_given() { sections.push(limits_section(map)) }
   for at, choice in map.offer.choices { sections.push(legend_section(map, at, choice, form)) }
   sections.push(contested_section(map))
   if rounding_section(map) is some(section) { sections.push(section) }
@@ -96,11 +96,11 @@ fn contested_section(map: Atlas) -> Text {
     }
   }
 
-  claim if result == no_other_way { not map.limits.has_any() }
+  claim if result == no_other_way { not map.limits.is_any_given() }
 
   choices = map.offer.choices
   if choices.size == 1 {
-    return if map.limits.has_any() { no_other_way_within_limits } else { no_other_way }
+    return if map.limits.is_any_given() { no_other_way_within_limits } else { no_other_way }
   }
 
   contested = contested_regions(map)

@@ -132,26 +132,26 @@ spec fn crosses_no_wall(outline: Outline, start: Int, end: Int) -> Bool {
 }
 
 // A band may go from one cut to the other.
-spec fn may_span(outline: Outline, limits: Limits, start: Int, end: Int) -> Bool {
+spec fn may_span(outline: Outline, sizes: SizeRange, start: Int, end: Int) -> Bool {
   if not 0 <= start < end <= outline.figures.size { return false }
   size = outline.below[end] - outline.below[start]
-  size >= limits.min_regions
-    and (size <= limits.max_regions or end == start + 1)
+  size >= sizes.min_regions
+    and (size <= sizes.max_regions or end == start + 1)
     and crosses_no_wall(outline, start, end)
 }
 
-spec fn covers_starts(outline: Outline, limits: Limits, end: Int, range: Starts) -> Bool {
+spec fn covers_starts(outline: Outline, sizes: SizeRange, end: Int, range: Starts) -> Bool {
   0 <= range.first <= range.stop <= end and every start in 0..end {
-    if may_span(outline, limits, start, end) { range.first <= start < range.stop }
+    if may_span(outline, sizes, start, end) { range.first <= start < range.stop }
   }
 }
 
-proof fn band_may_span(outline: Outline, limits: Limits, boundaries: [Int], band: Int) {
-  require keeps_rules_with(outline.brief, limits, boundaries), 0 <= band <= boundaries.size
+proof fn band_may_span(outline: Outline, sizes: SizeRange, boundaries: [Int], band: Int) {
+  require keeps_rules_with(outline.brief, sizes, boundaries), 0 <= band <= boundaries.size
 
   spec start = cut_before(outline, boundaries, band)
   spec end = cut_before(outline, boundaries, band + 1)
-  claim may_span(outline, limits, start, end)
+  claim may_span(outline, sizes, start, end)
 
   figures = outline.figures
   own = band_at(boundaries, band)
@@ -167,68 +167,68 @@ proof fn band_may_span(outline: Outline, limits: Limits, boundaries: [Int], band
   prove every boundary in outline.required { boundaries.has(boundary) }
 }
 
-spec fn covers_bands(outline: Outline, limits: Limits, starts: [Starts]) -> Bool {
+spec fn covers_bands(outline: Outline, sizes: SizeRange, starts: [Starts]) -> Bool {
   starts.size == outline.below.size
-    and every end, range in starts { covers_starts(outline, limits, end, range) }
+    and every end, range in starts { covers_starts(outline, sizes, end, range) }
 }
 
-proof fn cuts_are_path(outline: Outline, limits: Limits, starts: [Starts], boundaries: [Int]) {
-  require covers_bands(outline, limits, starts), keeps_rules_with(outline.brief, limits, boundaries)
+proof fn cuts_are_path(outline: Outline, sizes: SizeRange, starts: [Starts], boundaries: [Int]) {
+  require covers_bands(outline, sizes, starts), keeps_rules_with(outline.brief, sizes, boundaries)
   claim is_path(starts, outline.brief.band_count, cuts(outline, boundaries))
 
   path = cuts(outline, boundaries)
   prove every at in 1..path.size {
     starts[path[at]].first <= path[at - 1] < starts[path[at]].stop
   } by {
-    band_may_span(outline, limits, boundaries, at - 1)
+    band_may_span(outline, sizes, boundaries, at - 1)
   }
 }
 
-// The count covers any three legends that keep the limits, as often as their cuts differ.
-spec fn is_never_too_low(outline: Outline, limits: Limits, count: Int) -> Bool {
+// The count covers any three legends that keep the size range, as often as their cuts differ.
+spec fn is_never_too_low(outline: Outline, sizes: SizeRange, count: Int) -> Bool {
   every a: List<Int> {
     every b: List<Int> {
-      every c: List<Int> { counts_these(outline, limits, count, a, b, c) }
+      every c: List<Int> { counts_these(outline, sizes, count, a, b, c) }
     }
   }
 }
 
 spec fn counts_these(
   outline: Outline,
-  limits: Limits,
+  sizes: SizeRange,
   count: Int,
   a: [Int],
   b: [Int],
   c: [Int],
 ) -> Bool {
   (x, y, z) = (cuts(outline, a), cuts(outline, b), cuts(outline, c))
-  not all_keep(outline.brief, limits, a, b, c) or count >= 1 + Int(x != y) + Int(x != z and y != z)
+  not all_keep(outline.brief, sizes, a, b, c) or count >= 1 + Int(x != y) + Int(x != z and y != z)
 }
 
-spec fn all_keep(brief: Brief, limits: Limits, a: [Int], b: [Int], c: [Int]) -> Bool {
-  keeps_rules_with(brief, limits, a)
-    and keeps_rules_with(brief, limits, b)
-    and keeps_rules_with(brief, limits, c)
+spec fn all_keep(brief: Brief, sizes: SizeRange, a: [Int], b: [Int], c: [Int]) -> Bool {
+  keeps_rules_with(brief, sizes, a)
+    and keeps_rules_with(brief, sizes, b)
+    and keeps_rules_with(brief, sizes, c)
 }
 
-proof fn paths_count_groupings(outline: Outline, limits: Limits, starts: [Starts]) {
-  require covers_bands(outline, limits, starts), are_ranges(starts)
+proof fn paths_count_groupings(outline: Outline, sizes: SizeRange, starts: [Starts]) {
+  require covers_bands(outline, sizes, starts), are_ranges(starts)
 
   spec steps = outline.brief.band_count
   spec count = ways_to(starts, steps)[starts.size - 1]
-  claim is_never_too_low(outline, limits, count)
-  claim if count <= 0 { is_impossible_with(outline.brief, limits) }
+  claim is_never_too_low(outline, sizes, count)
+  claim if count <= 0 { is_impossible_with(outline.brief, sizes) }
 
   prove every a: List<Int> {
     every b: List<Int> {
-      every c: List<Int> { counts_these(outline, limits, count, a, b, c) }
+      every c: List<Int> { counts_these(outline, sizes, count, a, b, c) }
     }
   } by {
-    if all_keep(outline.brief, limits, a, b, c) {
+    if all_keep(outline.brief, sizes, a, b, c) {
       // Each legend's cuts are a path.
-      cuts_are_path(outline, limits, starts, a)
-      cuts_are_path(outline, limits, starts, b)
-      cuts_are_path(outline, limits, starts, c)
+      cuts_are_path(outline, sizes, starts, a)
+      cuts_are_path(outline, sizes, starts, b)
+      cuts_are_path(outline, sizes, starts, c)
       none_is_missed(starts, steps, cuts(outline, a), cuts(outline, b), cuts(outline, c))
     }
   }
@@ -237,12 +237,12 @@ proof fn paths_count_groupings(outline: Outline, limits: Limits, starts: [Starts
 // `a` and `b` are the same if there's only one grouping.
 proof fn no_other_grouping(outline: Outline, a: Legend, b: Legend, other: Legend, count: Int) {
   require a.brief == outline.brief, b.brief == outline.brief, other.brief == outline.brief
-  require is_never_too_low(outline, outline.brief.limits, count),
+  require is_never_too_low(outline, outline.brief.size_range, count),
     count == 1 + Int(a.band_of != b.band_of)
   claim a.band_of == other.band_of or b.band_of == other.band_of
 
   prove counts_these(
-    outline, outline.brief.limits, count, a.boundaries, b.boundaries, other.boundaries,
+    outline, outline.brief.size_range, count, a.boundaries, b.boundaries, other.boundaries,
   )
 
   (x, y, z) =
