@@ -158,6 +158,17 @@ pub fn Atlas.extreme_regions(self) -> (Int, Int) {
   (lowest, highest)
 }
 
+pub data Crowd { figure: Int, regions: Int }
+
+// Returns the figures that more regions share than the maximum, lowest first.
+pub fn Atlas.crowds(self) -> List<Crowd> {
+  @offer.brief.known_figures()
+    .sorted()
+    .chunks_by(figure => figure)
+    .map(run => Crowd { figure: run[0], regions: run.size })
+    .filter(crowd => crowd.regions > @offer.brief.size_range.max_regions)
+}
+
 // A required boundary usually means something, such as "above average". This returns those that
 // have the region's value on one side and its printed figure on the other, lowest first.
 pub fn Atlas.rounded_across(self, region: Int) -> List<TypedNumber> {

@@ -6,6 +6,7 @@ import ./legend {
   keeps_rules, keeps_rules_with,
 }
 import ./paths { Starts, are_ranges, count_paths, is_path, none_is_missed, ways_to }
+import ./search { legends_wanted }
 
 // Why no legend can keep the rules.
 pub type Obstacle =
@@ -115,8 +116,8 @@ fn Outline.wall_before(self, end: Int) -> Int {
   }
 }
 
-// Counts the groupings that keep this size range, up to three. It's exact if the brief can be met
-// without limits, and is never too low.
+// Counts the groupings that keep this size range, up to legends_wanted. It's exact if the brief
+// can be met without limits, and is never too low.
 fn Outline.count_groupings(self, sizes: SizeRange) -> Int {
   claim if result <= 0 { is_impossible_with(@brief, sizes) }
   claim is_never_too_low(self, sizes, result)
@@ -213,19 +214,6 @@ fn Outline.smallest_maximum(self) -> Int {
   kept
 }
 
-pub data Crowd { figure: Int, regions: Int }
-
-// Returns the figures that more regions share than the maximum, lowest first.
-pub fn find_crowds(brief: Brief) -> List<Crowd> {
-  brief.known_figures()
-    .sorted()
-    .chunks_by(figure => figure)
-    .map(run => Crowd { figure: run[0], regions: run.size })
-    .filter(crowd => crowd.regions > brief.size_range.max_regions)
-}
-
-pub const legends_wanted = 3
-
 pub spec fn all_differ(legends: [Legend]) -> Bool { legends.all_distinct(legend => legend.band_of) }
 
 // Any legend for this brief groups the regions as one of these does.
@@ -237,8 +225,8 @@ pub spec fn is_every_grouping(brief: Brief, legends: [Legend]) -> Bool {
   }
 }
 
-// Returns true if there are three legends that each group the regions differently, or as many as
-// there can be.
+// Returns true if the legends each group the regions differently, and there are as many as are
+// wanted or as many as there can be.
 pub fn is_full_choice(brief: Brief, legends: [Legend]) -> Bool {
   proved require every legend in legends { legend.brief == brief }
   claim if result {
@@ -252,10 +240,13 @@ pub fn is_full_choice(brief: Brief, legends: [Legend]) -> Bool {
   }
 
   if legends.size == legends_wanted { return true }
-  if legends.size is not 1 | 2 { return false }
+  if not 1 <= legends.size < legends_wanted { return false }
 
+  // Counting only stops at legends_wanted, so a lower count leaves no grouping out.
   outline = Outline(brief)
   if legends.size != outline.count_groupings(brief.size_range) { return false }
+
+  // There are at most two legends here. If legends_wanted is raised, this proof has to grow.
   prove every other: Legend {
     if other.brief == brief {
       legends[0].band_of == other.band_of or legends[legends.size - 1].band_of == other.band_of

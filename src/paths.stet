@@ -1,11 +1,13 @@
 // Counts the paths that cross a row of places in a given number of steps.
 part proofs/paths
 
+import ./search { legends_wanted }
+
 // The places from which one step reaches a certain place. `stop` is just past the last of them.
 pub data Starts { first: Int, stop: Int }
 
-// Counting stops here, since nothing needs to tell three paths from more.
-pub const plenty = 3
+// Each path stands for a legend, so counting stops once there are enough to offer.
+pub const plenty = legends_wanted
 
 pub spec fn are_ranges(starts: [Starts]) -> Bool {
   every range in starts { 0 <= range.first <= range.stop <= starts.size }

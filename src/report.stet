@@ -2,7 +2,6 @@
 import unicode
 import ./atlas { Atlas }
 import ./columns { Columns }
-import ./groupings { find_crowds }
 import ./labels { LabelForm, band_number, is_label_of, labels_of, letter, missing_label }
 import ./legend { Legend }
 import ./offer { Choice }
@@ -29,7 +28,7 @@ fn limits_section(map: Atlas) -> Text {
   }
 
   var section = "Regions in a band: {halves.join(", ")}\n"
-  for crowd in find_crowds(map.offer.brief) {
+  for crowd in map.crowds() {
     sharing =
       "{crowd.regions.with_commas()} regions share the figure {map.scale.figure_text(crowd.figure)}"
     section.add("Over the limit: {sharing}, so they have a band to themselves.\n")

@@ -1,5 +1,8 @@
 // Proposes boundaries. search.py answers the port, by dynamic programming with `fractions`.
 
+// search.py has its own copy, LEGENDS_OFFERED. If they differ, is_full_choice refuses its answers.
+pub const legends_wanted = 3
+
 // How much a legend gives up in tight groups to get round numbers.
 pub type Style = balanced | tightest | roundest
 
