@@ -1,12 +1,65 @@
 # Honest Map Legends
 
-Chooses round, readable boundaries for the color bands of a shaded map. It offers three legends,
-counts the regions in each band, and lists the regions whose color depends on which you choose.
+This command is for a graphics editor who is making a shaded map, such as one of rents by region.
+It reads a number for each region, and works out where each color should start and end. It keeps
+similar numbers together, prefers round ones in the map's key, and makes sure that no number printed
+on the map contradicts its color. It offers you up to three such keys to choose from.
 
-Build it with `stet build`, which needs Python 3.11 and a C compiler. Keep tmp/main.foreign beside
-the program. Then give it a CSV file of regions and values, and the precision that you print them to:
+The program and this page use these words:
+
+- A **value** is a region's number as your file gives it, such as 999.60.
+- A **figure** is that value as you'll print it, rounded to a step called the **precision**. At a
+  precision of 1, the value 999.60 has the figure 1,000. Halves round away from zero.
+- A **band** is a range of figures that share a color. Its **label** is its text in the key, such as
+  "1,000 to under 1,200". A region's figure decides its band, so 999.60 belongs in that one.
+- A **boundary** is the number at which one band ends and the next begins. A figure that's on a
+  boundary is in the band above it. You can **require** a boundary, such as the national average,
+  and the program chooses the rest.
+- A **legend** is a whole key: a list of bands that together cover every figure.
+- A legend's **fit** says how alike the figures within its bands are, from 0% to 100%. Higher is
+  better, and "How it chooses" says how it's measured.
+
+## Running it
+Build it with `stet build`, which needs Python 3.11 and a C compiler. That writes the program to
+tmp/main, along with tmp/main.foreign, which has to stay beside it.
+
+The program reads a CSV file of regions and values. This one is examples/rents.csv, in which two
+regions have no data:
+
+```text
+region,rent
+Alder Vale,612.40
+Birchmoor,655
+Cold Harbour,689.90
+Dunwick,742
+Eastfold,781.25
+Fenby,818
+Glenmarsh,864.50
+Highcombe,905
+Ivybridge,
+Juniper Flats,948
+Kingsreach,999.60
+Larkfield,1034
+Millhaven,1092.75
+Northgate,1141
+Oakhurst,1187.45
+Port Ellis,1236
+Queensmead,1298
+Redcliff,1372.10
+Saltash,N/A
+Thornbury,1455
+Upper Weald,1528
+Verity Bay,1610
+Westmere,1845.50
+Yarrow,2120
+```
+
+This command asks for legends for rents that are printed as whole numbers, with a boundary at a
+national average of 1,187.43:
 
     tmp/main examples/rents.csv --precision 1 --require 1187.43
+
+It prints this **comparison** of the legends, which counts the regions in each band:
 
 ```text
 Legend A (balanced, tightest): fit 94.8%
@@ -18,7 +71,23 @@ Band  Label                    Regions
    5  1,700 or more                  2
       No data                        2
 
-[legends B and C]
+Legend B (roundest): fit 94.1%
+Band  Label                    Regions
+   1  Under 900                      7
+   2  900 to under 1,187.43          7
+   3  1,187.43 to under 1,500        4
+   4  1,500 to under 2,000           3
+   5  2,000 or more                  1
+      No data                        2
+
+Legend C (runner-up): fit 94.5%
+Band  Label                    Regions
+   1  Under 900                      7
+   2  900 to under 1,187.43          7
+   3  1,187.43 to under 1,500        4
+   4  1,500 to under 1,700           2
+   5  1,700 or more                  2
+      No data                        2
 
 The choice of legend changes the band of 2 regions:
 Region     Figure  A  B  C
@@ -37,12 +106,17 @@ Highest figure: 2,120 (Yarrow)
 Check the last three lines for a wrong column, a totals row or a code that means no data. Of regions
 with the same figure, they name the first in the file.
 
-To draw the map, add `--csv`, which prints each region's figure, and its band and label in each
-legend. Color the regions by those bands, since an unrounded value may be across a boundary. If
-any regions round across a required boundary, the list of them goes to standard error.
+Once you've chosen a legend, add `--csv` to get a table for your mapping tool:
 
-    tmp/main examples/rents.csv --precision 10 --bands 4 --csv
+    tmp/main examples/rents.csv --precision 1 --require 1187.43 --csv > tmp/bands.csv
 
+The table has a row for each region, in the file's order. The row gives its name, its figure, its
+band's number and label in each legend, and whether its band depends on your choice. A region with
+no value has the label "No data", and no figure or number. Color the regions by those bands, since
+an unrounded value may be across a boundary. If any regions round across a required boundary, the
+list of them goes to standard error.
+
+## Options
 | Option | Meaning |
 |-|-|
 | `-p`, `--precision STEP` | What figures are rounded to: a power of ten, such as 0.1, 1 or 10. Required. |
@@ -74,10 +148,12 @@ Below the headings, each line is one region, and blank rows are skipped. Any oth
 more than one line is refused, even for a real note, since two ditto marks (`"`) would hide a region
 in that way. A heading may have a line break.
 
-These get no warning:
+The reading has these limits, and none of them gets a warning:
 
 - `"1,234"` is always over a thousand, and `1.950` is always under 2.
 - The last line needs no line ending, so a file that's cut short can pass.
+- A line ends in LF or CRLF. A lone CR inside quotes doesn't end one, so it can hide a region in a
+  file with mixed line endings.
 - A totals row or a footer is read as a region.
 - A name that starts with `=` comes out as it went in, so a spreadsheet may run it as a formula.
 
@@ -127,6 +203,7 @@ Its *fit* is the share of the spread that it removes, compared with a single ban
 
 With limits, only the legends that keep them compete, so the least spread is the least of theirs.
 
+## How long it takes
 Time depends on the number of different figures. Five bands take under a second for 85,000 rents
 to the dollar. If nearly all the figures differ, as house prices do at `-p 1`, they take 14 to 17
 seconds, or 31 to 37 with a runner-up. A coarser precision is much faster: at `-p 1000`, the same
@@ -135,84 +212,41 @@ prices take about a second.
 More bands take longer, most of all with runners-up: 12 bands of 30,000 different figures took 48
 seconds. Limits add little to that, and with five bands it takes under a second to refuse them.
 
-## What's checked on every run
-Nothing is proved about the Python code. Its answers are checked, and one that fails ends the run
-with no legend.
+## What's proved and what's only tested
+A proof covers every input, while a test tries only some. `stet prove --list-claims` gives the exact
+claims, which take the options and the chosen columns as the program read them.
 
-- **Each figure and required boundary** is checked against its own digits, and **each legend**
-  against the rules. Both checks are proved to pass just the right answers.
-- **The set of legends** has to have three different groupings, or all that exist. It's proved that
-  no other set passes. That every such set passes is only tested.
-- **Each fit** is worked out again, exactly. **Each style** has to name one legend, with the balanced
-  one first and none fitting better than the tightest. These two checks are only tested.
+**These rules are checked on every run.** Nothing is proved about the Python code, so the program
+checks its answers, and offers no legend if one is wrong. The checks are proved to ensure that:
 
-## What's proved
-`stet prove --list-claims` lists the claims. They rely on the checks above, and are about the regions
-and options as the program read them.
+- Each figure is its region's value, correctly rounded, and is in exactly one band of each legend.
+  A missing value has no figure and no band.
+- Each legend has as many bands as you asked for, and every boundary that you required. No band is
+  empty or breaks your limits.
+- No two legends group the regions alike, and there are fewer than three only if no others exist.
 
-A file that's accepted gives just as many regions as it has rows below its headings, leaving out
-blank ones, and none of those rows has a line break in a cell. That each region gets the right cells
-of its row is only tested, and so is that a good file is accepted.
+**These rules are proved:**
 
-In every legend that's offered:
+- An accepted file has as many regions as non-blank rows below its headings, and each of those rows
+  is one line.
+- A blank, NA, N/A or a `--missing` mark is read as missing, and a number is missing only if it
+  equals a mark. If a plain number such as -0.5 or 1,187.43 is accepted, it's read exactly.
+- A request is called impossible only if no legend could keep the rules. If a refusal advises a
+  limit, no stricter one could be kept.
+- The CSV gives each region its own name, figure, bands and labels, and rightly says whether its
+  band depends on your choice. No figure in it contradicts its label, in either form, and a required
+  boundary has the places that you typed.
+- The comparison picks the right regions as lowest, as highest and as depending on your choice. Each
+  row that it makes for a band has the right label and count.
 
-- Each figure is its own region's value, rounded to your precision, with halves away from zero.
-- Each region with a value is in exactly one band. Its figure is within that band's bounds, and no
-  other's. A higher figure never has a lower band, and equal figures share one.
-- There are as many bands as you asked for, with no gap between them, and none is empty.
-- Each band has at least your minimum of regions, and at most your maximum unless its figures are
-  all equal. A share is worked out exactly.
-- A region has no figure and no band if, and only if, its value was read as missing.
-- One band ends and the next begins at exactly each number that you required.
+**The rest is only tested,** including these:
 
-No two of the legends group the regions alike. Fewer than three are offered only if no other
-grouping keeps the rules and your limits, and a request is called impossible only if none does.
-When a refusal advises a limit, no stricter one could be kept. That the advised one can be kept is
-only tested.
+- The options, columns and cells are read correctly, and a bad file or number is refused.
+- The search finds legends whenever any exist, and they're the best of their styles. Each run also
+  checks the fits and the styles' names, but those checks aren't proved.
+- The comparison puts its rows under the right legends, and lists the regions that round across a
+  required boundary. Figures and chosen boundaries have the right commas and places.
+- `--closed-labels` changes nothing but the labels.
+- A refusal has the right message and exit code, and a limit that it advises can be kept.
 
-The next rules are proved of the CSV as it's printed. For the comparison, they're proved of single
-rows. Putting those under the right legend, with the form of label that you asked for, is only tested.
-
-- A figure reads as the rounded value, and a label as its band's bounds. So a reader who compares
-  the two texts puts the figure in the same band as the program. src/reading.stet says how they read.
-- With `--closed-labels`, and only then, a label between two boundaries ends at the highest figure
-  that could be printed below the next band. If it starts there too, it's that number alone, and no
-  other label is.
-- A label shows a required boundary with the decimal places that you typed, or the most of them if
-  you gave it twice.
-- The CSV has one row for each region, in order. The row has its name, its figure, its band's number
-  and label in each legend, and "yes" just when two legends give it different bands. A missing value
-  has no figure or number, and the label "No data".
-- In the comparison, a band's row has its number, its label and the count of the figures that fit
-  it, and "No data" counts the missing values. The regions that depend on the choice are each picked
-  once, with no others, and each one's row has its own name, figure and bands.
-
-No region has a lower figure than the one that's picked as lowest, or a higher one than the one
-that's picked as highest. Each has a value, and is the first in the file with its figure. Printing
-them and the columns' headings in the comparison's last three lines is only tested.
-
-In reading a value:
-
-- A blank, NA, N/A or a `--missing` mark is read as missing. A number is missing only if it equals a
-  mark, and such a number never gets a band, however it's written.
-- Any other cell is read as a number or refused. Telling which is only tested, so it isn't proved
-  that `$950` or the decimal comma in `12,5` is refused.
-- If a plain number such as 950, -0.5 or 1,187.43 is accepted, it's read exactly, with its commas
-  skipped. So is a required boundary, along with its decimal places. A plain number has no plus sign
-  or exponent, and has a digit before any point.
-
-## What's only tested
-- **Reading:** the options, finding the file's columns, refusing semicolons and tabs, what's accepted
-  as a number or a limit, and the value and places of a number that isn't plain.
-- **The search:** that it finds legends whenever any exist, that they're the best of their styles,
-  and that limits which can't be kept are refused, with the right one blamed. The tests compare it
-  with trying every legend on small inputs.
-- **The rest of the printing:** putting the comparison's rows into tables, the headings of both
-  outputs, commas, the number of places in a figure, an end or a chosen boundary, and the list of
-  regions that round across a required boundary, in the comparison or on standard error. On drawn
-  requests, a test works out every cell of both outputs from the printed boundaries' values alone.
-  The lines that give the limits, and the figures that are over the maximum, are tested on examples.
-- **That `--closed-labels` changes nothing but the labels,** by comparing drawn requests with and
-  without it. The code that finds the legends is never given the option.
-- **The exit codes and messages,** including which reason is given for an impossible request, how a
-  boundary is quoted, and which number is blamed for passing the limit of 18 digits.
+To check a change, run `stet prove --thorough` and then `stet test --thorough --scripts`.
