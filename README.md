@@ -131,7 +131,7 @@ list of them goes to standard error.
 
 If any of a legend's boundaries shows a decimal point, those that the program chose get as many
 places as the figures, as in "3.0 to under 3.5". Otherwise they stay whole, as in "3 to under 5",
-unless you give `--closed-labels`.
+unless you give `--closed-labels`. A legend has the same labels in the comparison and the CSV.
 
 The file can be `-` for standard input. The exit code is 1 if no legend can keep the rules, 2 for a
 bad option or file, and 3 if Python failed or gave a wrong answer, or the output was lost. It's also
@@ -244,8 +244,8 @@ checks its answers, and offers no legend if one is wrong. The checks are proved 
 - The options, columns and cells are read correctly, and a bad file or number is refused.
 - The search finds legends whenever any exist, and they're the best of their styles. Each run also
   checks the fits and the styles' names, but those checks aren't proved.
-- The comparison puts its rows under the right legends, and lists the regions that round across a
-  required boundary. Figures and chosen boundaries have the right commas and places.
+- The comparison prints those regions and rows in the right places, along with the regions that round
+  across a required boundary. Figures and chosen boundaries have the right commas and decimal places.
 - `--closed-labels` changes nothing but the labels.
 - A refusal has the right message and exit code, and a limit that it advises can be kept.
 
